@@ -1,0 +1,17 @@
+# Notes
+
+## Open questions about the spec
+- The spec doesn't say how large "bounded" is, or how far above zero an estimate must be to count
+  as positive. A closed curve has a true exponent of 0, and its estimate is often a hair above
+  that. So an orbit has to stay within 1,000 of the origin on both axes, and its exponent has to be
+  above 0.01.
+
+## Rules that must always hold
+1. The same seed gives me the same sheets, byte for byte.
+2. Screening maps side by side gives exactly the verdicts of screening them one at a time. A
+   runaway map never disturbs those beside it.
+3. Every map on my paper stayed bounded and had a positive estimated exponent during its trial.
+4. I never get a blank sheet, or one with a few dots, because a map flew apart or settled down
+   after its trial.
+5. No two sheets of a run show the same map.
+6. Every sheet opens in an ordinary viewer, and prints at its paper's size.
