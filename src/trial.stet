@@ -31,22 +31,61 @@ const point_distance = 1e-6
 // A closed curve's true exponent is 0, but its estimate is often slightly positive.
 const least_exponent = 0.01
 
-// `has_repeated` says whether a leg ended where the stage began.
-type Orbit { at: Point, has_repeated: Bool = false }
+// `has_repeated` says whether some leg has ended where its stage began.
+type Orbit { map: Quadratic, at: Point = start, steps: Int = 0, has_repeated: Bool = false }
+
+// Where an orbit is after `steps` steps.
+pub spec fn position(map: Quadratic, steps: Int) -> Point {
+  if steps <= 0 { Point { x: 0.05, y: 0.05 } } else { map.next(position(map, steps - 1)) }
+}
+
+// The limits here and in `judge`'s claims are written out, so that they also check the constants.
+pub spec fn stays_bounded(map: Quadratic, steps: Int) -> Bool {
+  every step in 1..steps + 1 {
+    position(map, step).x.abs() <= 1000.0 and position(map, step).y.abs() <= 1000.0
+  }
+}
+
+// Whether `orbit` is where `map` leads in `steps` steps, and has stayed bounded on the way.
+spec fn has_reached(orbit: Orbit, map: Quadratic, steps: Int) -> Bool {
+  identical(orbit.map, map)
+    and orbit.steps == steps
+    and steps >= 0
+    and identical(orbit.at, position(map, steps))
+    and stays_bounded(map, steps)
+}
+
+// What it means for a run of `steps` steps to report truly whether it stayed `inside` the bounds.
+spec fn is_true_run(before: Orbit, after: Orbit, steps: Int, inside: Bool) -> Bool {
+  if has_reached(before, before.map, before.steps) {
+    if inside {
+      has_reached(after, before.map, before.steps + steps)
+    } else {
+      not stays_bounded(before.map, before.steps + steps)
+    }
+  }
+}
 
 pub fn judge(map: Quadratic) -> Verdict {
-  var at = start
-  for legs in settling_legs {
-    orbit = settle(map, at, legs) else return :flew_apart
+  claim if result is :chaotic(exponent) { stays_bounded(map, 4096) and exponent > 0.01 }
+
+  // No map is accused of flying apart unless it did.
+  claim if result is :flew_apart { not stays_bounded(map, 4096) }
+
+  var orbit = Orbit { map }
+  for stage, legs in settling_legs {
+    invariant has_reached(orbit, map, settling_legs[..stage].sum() * leg_steps)
+
+    if not orbit.settle(legs) { return :flew_apart }
     if orbit.has_repeated { return repeating(map, orbit.at) }
-    at = orbit.at
   }
 
-  var companion = Point { x: at.x + companion_gap, y: at.y }, growth = 0.0
-  for _ in 0..measuring_stages {
-    (orbit, stretch) = measure(map, at, edit companion) else return :flew_apart
+  var companion = Point { x: orbit.at.x + companion_gap, y: orbit.at.y }, growth = 0.0
+  for stage in 0..measuring_stages {
+    invariant has_reached(orbit, map, 1024 + stage * measuring_legs * leg_steps)
+
+    stretch = orbit.measure(edit companion) else return :flew_apart
     if orbit.has_repeated { return repeating(map, orbit.at) }
-    at = orbit.at
     growth += stretch.ln()
   }
 
@@ -65,43 +104,56 @@ pub fn finished(growth: F64) -> Verdict {
   if exponent.is_finite() and exponent > least_exponent { :chaotic(exponent) } else { :orderly }
 }
 
-// Runs a stage with no companion. Returns none if the orbit leaves the bounds.
-fn settle(map: Quadratic, from: Point, legs: Int) -> Orbit? {
-  var orbit = Orbit { at: from }
-  for _ in 0..legs {
-    orbit.at = try run_leg(map, orbit.at)
-    if is_within(orbit.at, from, repeat_distance) { orbit.has_repeated = true }
+// Runs a stage with no companion. Returns false if the orbit leaves the bounds.
+fn Orbit.settle(edit self, legs: Size) -> Bool {
+  claim is_true_run(old self, self, legs * leg_steps, result)
+
+  anchor = @at
+  for leg in 0..legs {
+    invariant is_true_run(old self, self, leg * leg_steps, true)
+
+    if not @run_leg(anchor) { return false }
   }
 
-  orbit
+  true
 }
 
-// Runs a stage with the companion, and also returns the factor by which their gap grew.
-fn measure(map: Quadratic, from: Point, edit companion: Point) -> (Orbit, F64)? {
-  var orbit = Orbit { at: from }, stretch = 1.0
-  for _ in 0..measuring_legs {
-    orbit.at = try run_leg(map, orbit.at)
-    if is_within(orbit.at, from, repeat_distance) { orbit.has_repeated = true }
+// Runs a stage with the companion. Returns the factor by which their gap grew, or none if the orbit
+// leaves the bounds.
+fn Orbit.measure(edit self, edit companion: Point) -> F64? {
+  claim is_true_run(old self, self, measuring_legs * leg_steps, result is not none)
 
-    for _ in 0..leg_steps { companion = map.next(companion) }
-    (dx, dy) = (companion.x - orbit.at.x, companion.y - orbit.at.y)
+  anchor = @at
+  var stretch = 1.0
+  for leg in 0..measuring_legs {
+    invariant is_true_run(old self, self, leg * leg_steps, true)
+
+    if not @run_leg(anchor) { return none }
+    for _ in 0..leg_steps { companion = @map.next(companion) }
+
+    (dx, dy) = (companion.x - @at.x, companion.y - @at.y)
     factor = (dx * dx + dy * dy).sqrt() * (1.0 / companion_gap)
     shrink = 1.0 / factor
-    companion = Point { x: orbit.at.x + dx * shrink, y: orbit.at.y + dy * shrink }
+    companion = Point { x: @at.x + dx * shrink, y: @at.y + dy * shrink }
     stretch *= factor
   }
 
-  (orbit, stretch)
+  stretch
 }
 
-fn run_leg(map: Quadratic, from: Point) -> Point? {
-  var at = from
-  for _ in 0..leg_steps {
-    at = map.next(at)
-    if not is_bounded(at) { return none }
+fn Orbit.run_leg(edit self, anchor: Point) -> Bool {
+  claim is_true_run(old self, self, leg_steps, result)
+
+  for step in 0..leg_steps {
+    invariant is_true_run(old self, self, step, true)
+
+    @at = @map.next(@at)
+    @steps += 1
+    if not is_bounded(@at) { return false }
   }
 
-  at
+  if is_within(@at, anchor, repeat_distance) { @has_repeated = true }
+  true
 }
 
 // A NaN isn't bounded.
