@@ -27,3 +27,7 @@ pub fn rotation(scale: F64) -> Quadratic {
 pub fn flip(x: F64) -> Quadratic {
   Quadratic { a: [x, -1.0, 0.0, 0.0, 0.0, 0.0, 0.0, 0.0, 0.0, 0.0, 0.0, 0.0] }
 }
+
+// These all pass their trials.
+pub const lace = "TWHMLFEVQYCM"
+pub const solid = "LWBMCNMVADNQ"
