@@ -7,7 +7,6 @@ import ./search { Find }
 import ./trial
 
 // A sketch begins where the trial ended.
-const skipped_steps = 4096
 const sketch_steps = 8192
 
 // A sketch is judged by the cells that it marks in a grid this wide.
@@ -40,7 +39,7 @@ fn rate(finds: [Find]) -> List<(F64, Code)> {
 // Returns each lane's sketch, one after another.
 simd fn sketch(maps: Maps) -> List<Point> {
   var x = [trial.start.x; width], y = [trial.start.y; width]
-  for _ in 0..skipped_steps { maps.advance(edit x, edit y) }
+  for _ in 0..trial.total_steps { maps.advance(edit x, edit y) }
 
   var sketches = List.filled(width * sketch_steps, trial.start)
   for step in 0..sketch_steps {

@@ -31,3 +31,5 @@ pub fn flip(x: F64) -> Quadratic {
 // These all pass their trials.
 pub const lace = "TWHMLFEVQYCM"
 pub const solid = "LWBMCNMVADNQ"
+pub const late_runaway = "BNSBFYTQHLBV"  // It flies apart at step 14,735.
+pub const late_loop = "KUQWUVGXBIYR"     // It falls into a loop soon after its sketch.

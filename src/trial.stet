@@ -23,6 +23,7 @@ pub const settling_legs = [2, 2, 4, 8, 16, 32, 32, 32]
 pub const measuring_stages = 12
 pub const measuring_legs = 32
 pub const measured_steps = measuring_stages * measuring_legs * leg_steps
+pub const total_steps = settling_legs.sum() * leg_steps + measured_steps
 
 pub const companion_gap = 1e-8
 pub const repeat_distance = 1e-10
@@ -90,6 +91,13 @@ pub fn judge(map: Quadratic) -> Verdict {
   }
 
   finished(growth)
+}
+
+// Where a map's orbit is when its trial ends.
+pub fn end_of(map: Quadratic) -> Point {
+  var at = start
+  for _ in 0..total_steps { at = map.next(at) }
+  at
 }
 
 // The verdict on an orbit that has come back to where it was.
