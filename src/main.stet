@@ -1,27 +1,71 @@
+// Searches a seed's candidates, chooses the winners, and saves a sheet for each.
 import cli
 import io
+import parallel
+import ./looks
 import ./search
+import ./sheets { Paper, Sheet }
+import ./winners
+
+const points_per_sheet = 4_000_000
+
+// Each sheet that's being rendered holds its whole page in memory.
+const sheets_at_once = 6
 
 // Finds a fresh strange attractor for each sheet of wrapping paper.
 data Options {
-  seed: u64?,                   // the same seed gives the same sheets (default: a random one)
+  seed: u64?,                   // the same seed gives the same sheets (random by default)
+  sheets: Count = 6,            // how many sheets to make
+  paper: Paper = :a4,           // the size of each sheet
+  out: cli.File?,               // the folder to save them in (this one by default)
   candidates: Count = 100_000,  // how many random maps to screen
   check: Bool,                  // also screen one map at a time, and stop if a verdict differs
 }
 
 type Count = Int where it >= 1
 
-Options is cli.Cli { seed as "-s --seed" }
+Options is cli.Cli {
+  seed as "-s --seed", sheets as "-n --sheets", paper as "-p --paper", out as "-o --out DIR"
+}
 
-fn main() -> u8 {
-  options = cli.read<Options>("giftwrap") catch e { return cli.report(e) }
+data TooFewWinners { found: Int }
+
+fn run(options: Options) {
+  folder: Path = options.out?.path() else "."
+  io.make_folders(folder)
   seed = options.seed else u64(Random.below(1_000_000_000))
   Console.print("seed {seed}")
 
-  findings = search.run(seed, options.candidates, options.check) catch e {
-    return io.report(3, "giftwrap: a bug: the two screens disagree about {e.code.letters()}")
+  findings = search.run(seed, options.candidates, options.check)
+  Console.print("screened {options.candidates}: {findings.summary()}")
+
+  chosen = winners.choose(looks.rank(findings.chaotic), options.sheets, points_per_sheet)
+  for group in sheets.design(seed, chosen, options.paper).chunks(sheets_at_once) {
+    save(group, folder)
   }
 
-  Console.print("screened {options.candidates}: {findings.summary()}")
+  if chosen.size < options.sheets { fail TooFewWinners { found: chosen.size } }
+}
+
+fn save(group: [Sheet], folder: Path) {
+  for i, image in parallel.map(group, sheet => sheet.render()) {
+    name = group[i].file_name()
+    io.save("{folder}/{name}", image)
+    Console.print("{name}: {group[i].caption()}")
+  }
+}
+
+fn main() -> u8 {
+  options = cli.read<Options>("giftwrap") catch e { return cli.report(e) }
+  run(options) catch e {
+    return match e {
+      TooFewWinners(few) =>
+        io.report(1, "giftwrap: only made {few.found} of {options.sheets}; try more --candidates")
+      io.Error(reason) => io.report(3, "giftwrap: {reason}")
+      search.Disagreement(about) =>
+        io.report(4, "giftwrap: a bug: the two screens disagree about {about.code.letters()}")
+    }
+  }
+
   0
 }

@@ -3,10 +3,10 @@
 # the plain trial, on a million candidates and on full-size runs of other seeds.
 set -eu
 
-"$PROGRAM" --check --seed 1 --candidates 1000000 > out
+"$PROGRAM" --check --sheets 1 --seed 1 --candidates 1000000 > out
 grep -q '^screened 1000000: ' out
 
 for seed in 0 2 18446744073709551615; do
-  "$PROGRAM" --check --seed $seed > out
+  "$PROGRAM" --check --sheets 1 --seed $seed > out
   grep -q '^screened 100000: ' out
 done

@@ -1,0 +1,55 @@
+// Turns winners into printable sheets.
+import math { tau }
+import random
+import ./motif
+import ./palettes { Palette }
+import ./pattern
+import ./png
+import ./winners { Winner }
+
+const dots_per_inch: u16 = 300
+const tile_side = 1200
+
+// The sizes are in dots.
+pub table Paper | width: png.Length | height: png.Length {
+  a4            | 2480              | 3508
+  a3            | 3508              | 4961
+  a2            | 4961              | 7016
+  letter        | 2550              | 3300
+  tabloid       | 3300              | 5100
+}
+
+pub data Sheet { seed: u64, winner: Winner, palette: Palette, angle: F64, paper: Paper }
+
+// No palette is used again until all have been.
+pub fn design(seed: u64, chosen: [Winner], paper: Paper) -> List<Sheet> {
+  claim result.size == chosen.size
+  claim every i, sheet in result { sheet.winner.code == chosen[i].code }
+
+  // The search has the streams from 0 up.
+  var rng = random.stream(seed, -1), sheets = List<Sheet>()
+  order = palettes.shuffled(edit rng)
+  for i, winner in chosen {
+    sheets.push(Sheet {
+      seed,
+      winner,
+      palette: order[i % order.size],
+      angle: rng.float() * tau,
+      paper,
+    })
+  }
+
+  sheets
+}
+
+pub fn Sheet.file_name(self) -> Text { "wrap-{@seed}-{@winner.code.letters()}-{@paper.name}.png" }
+
+pub fn Sheet.caption(self) -> Text {
+  "map {@winner.code.letters()}, exponent {@winner.exponent.to_fixed(3)}, {@palette.name}"
+}
+
+pub fn Sheet.render(self) -> List<u8> {
+  plotted = motif.plot(@winner, pattern.motif_side(tile_side), @angle)
+  page = png.Page { width: @paper.width, height: @paper.height, dots_per_inch }
+  png.encode(pattern.tile(plotted, @palette, tile_side), page, "seed {@seed}, {@caption()}")
+}
