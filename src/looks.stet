@@ -9,9 +9,10 @@ import ./trial
 // A sketch begins where the trial ended.
 const sketch_steps = 8192
 
-// A sketch is judged by the cells that it marks in a grid this wide.
+// A sketch is judged by the cells that it marks in a grid this wide. One that marks fewer than
+// `least_cells` would make a sheet that's nearly bare.
 const grid = 64
-const least_cells = 200
+const least_cells = 600
 
 // Returns the finds that are fit to print, best first. Ties stay in their order.
 pub fn rank(finds: [Find]) -> List<Code> {
@@ -53,7 +54,7 @@ simd fn sketch(maps: Maps) -> List<Point> {
 }
 
 // Counts the borders between marked and empty cells, so lace scores more than a blob or a wire.
-// Returns none if the cloud is too slight to print, as a line or a few specks are.
+// Returns none if the cloud is too slight to print, as a wire or a few specks are.
 pub fn detail_of(cloud: [Point]) -> Int? {
   fitted = try frame.around(cloud)
   var rows = [u64(0); grid]

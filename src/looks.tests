@@ -29,4 +29,8 @@ test "a few specks aren't fit to print" {
   expect detail_of(List.filled_by(8192, i => Point { x: F64(i % 5), y: F64(i % 7) })) is none
 }
 
+test "a chaotic map that draws a mere wire isn't fit to print" {
+  expect rank([find("RREIUNNIYPOF")]) == []
+}
+
 expect rank([]) == []
