@@ -1,5 +1,4 @@
 // Quadratic maps of the plane, and the twelve-letter codes that name them.
-import arrays
 import random
 
 pub data Point { x: F64, y: F64 }
@@ -40,7 +39,9 @@ pub fn Code.draw(edit rng: random.Rng) -> Code {
 }
 
 pub fn Code.map(self) -> Quadratic {
-  Quadratic { a: arrays.map(@digits, digit => coefficients[Int(digit)]) }
+  var a = [0.0; 12]
+  for i, digit in @digits { a[i] = coefficients[Int(digit)] }
+  Quadratic { a }
 }
 
 pub fn Code.letters(self) -> Text {
