@@ -15,3 +15,15 @@
    after its trial.
 5. No two sheets of a run show the same map.
 6. Every sheet opens in an ordinary viewer, and prints at its paper's size.
+
+## Other rules
+- A seed's sheets also depend on `--candidates`, since a longer search may find better maps. Asking
+  for more sheets, or for other paper, keeps the same maps and colors.
+- "Settled into a loop" counts exact cycles, and also bounded orbits whose exponent is too low.
+- Exponents are in natural logarithms per step.
+- A plot is stretched to spread evenly, and then turned, so it isn't in the map's own proportions.
+- The pattern repeats every four inches, and is cut off at the paper's edges.
+- No palette is used twice until all ten have been.
+- If too few maps are fit to print, the sheets for those that are still get saved.
+- The output folder is made if it's missing. A file of the same name, which means the same seed, map
+  and paper, is replaced.

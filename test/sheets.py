@@ -1,5 +1,6 @@
 #!/usr/bin/env python3
 # Runs the built program at full size, and reads its sheets with Python's own zlib.
+import hashlib
 import os
 import re
 import struct
@@ -57,6 +58,11 @@ for sheet in sheets.values():
 # The same seed gives the same bytes, on any number of cores.
 pin = use_one_core if hasattr(os, "sched_setaffinity") else None
 assert run("again", "--seed", "1", preexec_fn=pin) == (printed, sheets)
+
+# They're also the same on any processor, and as in earlier versions. If this digest has to change,
+# everyone's saved seeds change too.
+digest = hashlib.sha256(b"".join(sheets[name] for name in sorted(sheets))).hexdigest()
+assert digest == "8ad681c12869dd646e06b5f7b43655ff0d93fa2c004d6ea3297f725a8e91c14a", digest
 
 # Asking for more sheets keeps those, and another seed shares no map with them.
 assert run("more", "--seed", "1", "-n", "8")[1].items() > sheets.items()

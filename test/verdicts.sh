@@ -1,6 +1,6 @@
 #!/bin/sh
-# The other tests run vector code a lane at a time. This one compares the real instructions with
-# the plain trial, on a million candidates and on full-size runs of other seeds.
+# The other tests run vector code a lane at a time. Given an optimized build, this one compares the
+# real instructions with the plain trial, on a million candidates and on three full-size runs.
 set -eu
 
 "$PROGRAM" --check --sheets 1 --seed 1 --candidates 1000000 > out
