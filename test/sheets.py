@@ -77,4 +77,4 @@ for paper in PAPER_MM:
     check_sheet(sheet, paper)
 
 # A search that comes up short saves what it has.
-assert 0 < len(run("short", "--seed", "1", "--candidates", "200", "-n", "50", exit_code=1)[1]) < 50
+assert len(run("short", "--seed", "1", "--candidates", "1000", "-n", "50", exit_code=1)[1]) == 10
