@@ -1,30 +1,43 @@
-// Many maps side by side, one in each lane of a row of vectors.
+// Many maps side by side, one in each of a row's `n` lanes.
 import ./quadratic { Point, Quadratic }
 
-// One vector's step has to wait for its last, so a row is several vectors wide.
-pub const width = 16
+pub data Points<n> { x: [F64; n], y: [F64; n] }
+pub data Maps<n> { a: [[F64; n]; 12] }
 
-pub type Row = [F64; width]
-pub data Points { x: Row = [0.0; width], y: Row = [0.0; width] }
-pub data Maps { a: [Row; 12] = [[0.0; width]; 12] }
+pub inline fn Points.all<n>(p: Point) -> Points<n> { Points { x: [p.x; n], y: [p.y; n] } }
 
-pub inline fn Points.get(self, lane: Int) -> Point { Point { x: @x[lane], y: @y[lane] } }
+pub inline fn Points.get<n>(self, lane: Int) -> Point { Point { x: @x[lane], y: @y[lane] } }
 
-pub inline fn Points.set(edit self, lane: Int, p: Point) { (@x[lane], @y[lane]) = (p.x, p.y) }
+pub inline fn Points.set<n>(edit self, lane: Int, p: Point) { (@x[lane], @y[lane]) = (p.x, p.y) }
 
-pub inline fn Maps.set(edit self, lane: Int, map: Quadratic) {
+// Every lane holds the map that takes everything to the origin.
+pub inline fn Maps.blank<n>() -> Maps<n> { Maps { a: [[0.0; n]; 12] } }
+
+pub inline fn Maps.set<n>(edit self, lane: Int, map: Quadratic) {
   for i in 0..12 { @a[i][lane] = map.a[i] }
 }
 
 // Takes one step in every lane. It has to round exactly as `Quadratic.next` does.
-pub inline fn Maps.advance(self, edit xs: Row, edit ys: Row) {
-  for k in 0..width {
+//
+// A step waits for three multiply-adds from the last y, but only two from the last x. So the work
+// for y comes first, which is a tenth faster when there's only one vector of maps.
+pub inline fn Maps.advance<n>(self, edit xs: [F64; n], edit ys: [F64; n]) {
+  for k in 0..n {
     (x, y) = (xs[k], ys[k])
-    xs[k] = @a[2][k]
-      .mul_add(x, @a[3][k].mul_add(y, @a[1][k]))
-      .mul_add(x, @a[5][k].mul_add(y, @a[4][k]).mul_add(y, @a[0][k]))
-    ys[k] = @a[8][k]
-      .mul_add(x, @a[9][k].mul_add(y, @a[7][k]))
-      .mul_add(x, @a[11][k].mul_add(y, @a[10][k]).mul_add(y, @a[6][k]))
+    (y_linear, y_tail) = (@a[9][k].mul_add(y, @a[7][k]), @a[11][k].mul_add(y, @a[10][k]))
+    (x_linear, x_tail) = (@a[3][k].mul_add(y, @a[1][k]), @a[5][k].mul_add(y, @a[4][k]))
+    (y_factor, y_rest) = (@a[8][k].mul_add(x, y_linear), y_tail.mul_add(y, @a[6][k]))
+    (x_factor, x_rest) = (@a[2][k].mul_add(x, x_linear), x_tail.mul_add(y, @a[0][k]))
+    ys[k] = y_factor.mul_add(x, y_rest)
+    xs[k] = x_factor.mul_add(x, x_rest)
+  }
+}
+
+// Keeps the largest coordinate that each lane has had. It passes over a NaN, but an orbit that has
+// had one keeps it, so callers test where the orbit ends too.
+pub inline fn note_reach<n>(edit reach: [F64; n], x: [F64; n], y: [F64; n]) {
+  for k in 0..n {
+    reach[k] = if x[k].abs() > reach[k] { x[k].abs() } else { reach[k] }
+    reach[k] = if y[k].abs() > reach[k] { y[k].abs() } else { reach[k] }
   }
 }

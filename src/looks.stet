@@ -1,10 +1,12 @@
 // Ranks chaotic maps by how handsome a short sketch of each one is.
 import parallel
-import ./frame
-import ./lanes { Maps, Points, width }
+import ./frame { Frame }
+import ./lanes { Maps }
 import ./quadratic { Code, Point }
 import ./search { Find }
 import ./trial
+
+const width = 16
 
 // A sketch begins where the trial ended.
 const sketch_steps = 8192
@@ -24,7 +26,7 @@ pub fn rank(finds: [Find]) -> List<Code> {
 }
 
 fn rate(finds: [Find]) -> List<(F64, Code)> {
-  var maps = Maps {}, rated = List<(F64, Code)>()
+  var maps = Maps<width>.blank(), rated = List<(F64, Code)>()
   for lane, find in finds { maps.set(lane, find.code.map()) }
   sketches = sketch(maps)
   for lane, find in finds {
@@ -38,7 +40,7 @@ fn rate(finds: [Find]) -> List<(F64, Code)> {
 }
 
 // Returns each lane's sketch, one after another.
-simd fn sketch(maps: Maps) -> List<Point> {
+simd fn sketch(maps: Maps<width>) -> List<Point> {
   var x = [trial.start.x; width], y = [trial.start.y; width]
   for _ in 0..trial.total_steps { maps.advance(edit x, edit y) }
 
@@ -55,8 +57,10 @@ simd fn sketch(maps: Maps) -> List<Point> {
 
 // Counts the borders between marked and empty cells, so lace scores more than a blob or a wire.
 // Returns none if the cloud is too slight to print, as a wire or a few specks are.
-pub fn detail_of(cloud: [Point]) -> Int? {
-  fitted = try frame.around(cloud)
+pub fn detail_of(cloud: [Point]) -> Int? { detail_in(try frame.around(cloud), cloud) }
+
+// The same, for a cloud whose frame is known.
+pub fn detail_in(fitted: Frame, cloud: [Point]) -> Int? {
   var rows = [u64(0); grid]
   for point in cloud {
     p = fitted.place(point)

@@ -15,7 +15,7 @@ test "lace ranks above a solid shape, wherever they stand in a group" {
 
 test "a sketch is the plain orbit, from where the trial ended" {
   map = samples.code(samples.lace).map()
-  var maps = Maps {}, p = trial.start
+  var maps = Maps<width>.blank(), p = trial.start
   maps.set(3, map)
   orbit = List.filled_by(4096 + sketch_steps, _ => {
     p = map.next(p)

@@ -24,7 +24,7 @@ fn expose(winner: Winner, side: Side, angle: F64) -> List<Hits> {
   (map, last) = (winner.code.map(), F64(side - 1))
   frame = winner.frame.turned(angle, scale: margin * last / 2.0)
   var hits = List.filled(side * side, Hits {}), at = trial.end_of(map), before = frame.place(at)
-  for _ in 0..winner.points {
+  for _ in 0..winner.route.points {
     at = map.next(at)
     p = frame.place(at)
     travel = distance(p, before)

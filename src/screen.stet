@@ -3,16 +3,21 @@
 // All the maps take each stage together. Between stages, those that have a verdict leave, and the
 // rest close ranks, so that the vectors stay full. Within a stage a runaway just overflows in its
 // own lane, since no operation mixes lanes.
-import ./lanes { Maps, Points, Row, width }
+import ./lanes { Maps, Points, note_reach }
 import ./quadratic { Point, Quadratic }
 import ./trial { Verdict, bound, companion_gap, leg_steps, repeat_distance }
+
+// One vector's step has to wait for its last, so a row is several vectors wide.
+const width = 16
+
+type Row = [F64; width]
 
 // A row of maps on trial. `reach` is the largest coordinate that an orbit has had, and `nearest` is
 // the closest that a leg has ended to where its stage began.
 type Block {
-  maps: Maps = Maps {},
-  orbits: Points = Points {},
-  companions: Points = Points {},
+  maps: Maps<width> = Maps.blank(),
+  orbits: Points<width> = Points.all(trial.start),
+  companions: Points<width> = Points.all(trial.start),
   growth: Row = [0.0; width],
   reach: Row = [0.0; width],
   nearest: Row = [0.0; width],
@@ -134,14 +139,7 @@ simd fn Block.measure(edit self) {
   @companions = Points { x: companion_x, y: companion_y }
 }
 
-inline fn note_reach(edit reach: Row, x: Row, y: Row) {
-  for k in 0..width {
-    reach[k] = if x[k].abs() > reach[k] { x[k].abs() } else { reach[k] }
-    reach[k] = if y[k].abs() > reach[k] { y[k].abs() } else { reach[k] }
-  }
-}
-
-inline fn note_nearest(edit nearest: Row, x: Row, y: Row, anchors: Points) {
+inline fn note_nearest(edit nearest: Row, x: Row, y: Row, anchors: Points<width>) {
   for k in 0..width {
     distance = (x[k] - anchors.x[k]).abs() + (y[k] - anchors.y[k]).abs()
     nearest[k] = if distance < nearest[k] { distance } else { nearest[k] }

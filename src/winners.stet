@@ -1,14 +1,16 @@
 // Chooses the maps to print. Only this module can make a Winner, and only a Winner can be plotted.
+import parallel
 import ./frame { Frame }
 import ./looks
-import ./quadratic { Code, Point }
+import ./quadratic { Code }
+import ./routes { Route }
 import ./trial
 
-// `frame` fits the first `points` points after the trial, apart from rare strays.
+// `frame` fits the points of `route`, apart from rare strays.
 pub type Winner {
   pub readonly code: Code,
   pub readonly exponent: F64,
-  pub readonly points: Size,
+  pub readonly route: Frozen<Route>,
   pub readonly frame: Frame,
 }
   claim trial.judge(@code.map()) is :chaotic(exponent) and identical(exponent, @exponent)
@@ -23,31 +25,44 @@ pub fn choose(ranked: [Code], count: Int, points: Size) -> List<Winner> {
     every j in 0..i { result[i].code != result[j].code }
   }
 
-  var winners = List<Winner>()
-  for code in ranked {
-    if winners.size >= count { break }
-    if winners.any(winner => winner.code == code) { continue }
-    if rehearse(code, points) is some(winner) { winners.push(winner) }
+  var winners = List<Winner>(), tried = 0
+  while winners.size < count and tried < ranked.size {
+    codes = ranked[tried..].first_items(with_understudies(min(count - winners.size, ranked.size)))
+    tried += codes.size
+    for rehearsed in take rehearse(codes, points) {
+      winner = rehearsed else continue
+      if winners.size < count and not winners.any(other => other.code == winner.code) {
+        winners.push(winner)
+      }
+    }
   }
 
   winners
 }
 
+// A second round of rehearsals takes as long as the first, so each has some maps to spare.
+fn with_understudies(needed: Int) -> Int { (needed + needed / 8 + 2).round_up(routes.width) }
+
 // Some maps are chaotic for a long while, and then fly apart or fall into a loop. So this follows
-// the very orbit that will be plotted, and returns none unless it's still fit to print at the end.
-fn rehearse(code: Code, points: Size) -> Winner? {
+// the very orbits that will be plotted, and gives none for any that's unfit to print at the end.
+fn rehearse(codes: [Code], points: Size) -> List<Winner?> {
+  groups = parallel.filled_by(codes.size.ceil_div(routes.width), number => {
+    group = codes.chunk_up_to(number, routes.width)
+    followed = routes.follow(group.map(code => code.map()), points)
+    parallel.filled_by(group.size, lane => admit(group[lane], try followed[lane]))
+  })
+
+  groups.flatten()
+}
+
+fn admit(code: Code, take route: Route) -> Winner? {
   claim if result is some(winner) { winner.code == code }
 
-  map = code.map()
-  :chaotic(exponent) = trial.judge(map) else panic("the screen passed a map that fails its trial")
+  :chaotic(exponent) =
+    trial.judge(code.map()) else panic("the screen passed a map that fails its trial")
 
-  var at = trial.end_of(map), closing = List<Point>()
-  for step in 0..points {
-    at = map.next(at)
-    if not trial.is_bounded(at) { return none }
-    if step >= points - closing_points { closing.push(at) }
-  }
-
-  if looks.detail_of(closing) is none { return none }
-  Winner { code, exponent, points, frame: try frame.around(closing) }
+  closing = route.closing(closing_points)
+  fitted = try frame.around(closing)
+  if looks.detail_in(fitted, closing) is none { return none }
+  Winner { code, exponent, route: Frozen.of(route), frame: fitted }
 }
