@@ -41,3 +41,12 @@ pub inline fn note_reach<n>(edit reach: [F64; n], x: [F64; n], y: [F64; n]) {
     reach[k] = if y[k].abs() > reach[k] { y[k].abs() } else { reach[k] }
   }
 }
+
+pub inline fn transposed<n>(rows: [[F64; n]; n]) -> [[F64; n]; n] {
+  var columns = rows
+  for i in 0..n {
+    for k in 0..n { columns[i][k] = rows[k][i] }
+  }
+
+  columns
+}

@@ -8,7 +8,10 @@ import ./quadratic { Point, Quadratic }
 import ./trial
 
 pub const width = 8
-pub const stretch_steps = 512
+
+// It's a multiple of `width`. With a power of two, the lanes would compete for one set of the
+// cache.
+pub const stretch_steps = 1032
 
 // `waypoints[i]` is where the orbit is after `i` stretches. The last stretch may be short.
 pub type Route { pub readonly map: Quadratic, pub readonly points: Size, waypoints: List<Point> }

@@ -1,0 +1,154 @@
+// Counts where a route's points fall on a square of cells.
+import ./frame { Frame }
+import ./lanes
+import ./quadratic { Point }
+import ./routes { Route, stretch_steps, width }
+
+pub type Side = Int where 1 <= it <= 10_000
+
+// How many points fell on a cell, and the total length of the steps that brought them there.
+pub data Hits { count: F32 = 0.0, travel: F32 = 0.0 }
+
+pub inline fn Hits.step_length(self) -> F64 { F64(@travel) / F64(@count) }
+
+// `sums` has each cell's count and then its travel, row by row. After the square there's a gutter,
+// which catches the strays that fall outside it.
+pub data Exposure { side: Side, sums: List<F32> }
+
+// The gutter has room for a stray's four cells, and for a vector that's read from the last cell.
+pub fn Exposure.new(side: Side) -> Exposure {
+  Exposure { side, sums: List.filled(2 * (side * side + side + group_size), F32(0)) }
+}
+
+pub inline fn Exposure.hits(self, cell: Int) -> Hits {
+  Hits { count: @sums[2 * cell], travel: @sums[2 * cell + 1] }
+}
+
+pub fn Exposure.cells(self) -> List<Hits> { List.filled_by(@side * @side, cell => @hits(cell)) }
+
+// A batch is retraced in one go, and its points are then added a group at a time.
+const batch_size = width * stretch_steps
+const group_size = 16
+const batch_groups = batch_size / group_size
+
+// Points in a row, as the frame places them. The first is at `lead`, after the one before it.
+const lead = width
+
+type Batch {
+  x: [F64; lead + batch_size] = [0.0; lead + batch_size],
+  y: [F64; lead + batch_size] = [0.0; lead + batch_size],
+}
+
+// What a group of points adds to the sums. From its `place_of` on, each point has four numbers in
+// `upper` for the two cells from its `corner`, and four in `lower` for the two cells below those.
+type Shares {
+  upper: [F32; 4 * group_size] = [0.0; 4 * group_size],
+  lower: [F32; 4 * group_size] = [0.0; 4 * group_size],
+  corner: [u32; group_size] = [0; group_size],
+}
+
+// This order takes the fewest shuffles to make.
+inline fn place_of(point: Int) -> Int { point % 4 * group_size + point / 4 * 4 }
+
+// Replaces the sums with those of `route`. `frame` measures in cells, from the square's center.
+// Each point is shared among the four cells around it, so that fine threads come out smooth.
+//
+// The sums are rounded as they grow, so the points have to be added in their order.
+pub simd fn Exposure.expose(edit self, route: Route, frame: Frame) {
+  @sums.fill(0.0)
+  var batch = Batch {}, queue = [Shares {}; 4]
+  (maps, side) = (route.maps(), @side)
+  edit sums = @sums[..]
+  for done in 0..route.points by batch_size {
+    batch.retrace(maps, route.starts(done / stretch_steps), frame)
+
+    // Points past the route's end become strays.
+    if route.points - done < batch_size { batch.x[lead + route.points - done..].fill(F64.nan()) }
+
+    // The shares wait in a queue while their cells are fetched, and the next ones are worked out.
+    for group in 0..batch_groups + 2 {
+      if group < batch_groups { batch.share(group, side, edit queue[group & 3]) }
+      if group >= 2 {
+        add(edit sums, side, queue[(group - 2) & 3], queue[(group - 1) & 3])
+      }
+    }
+  }
+}
+
+inline fn Batch.retrace(
+  edit self,
+  maps: lanes.Maps<width>,
+  starts: lanes.Points<width>,
+  frame: Frame,
+) {
+  before = frame.place(starts.get(0))
+  (@x[lead - 1], @y[lead - 1]) = (before.x, before.y)
+
+  var x = copy starts.x, y = copy starts.y
+  for block in 0..stretch_steps / width {
+    var placed_x = [[0.0; width]; width], placed_y = [[0.0; width]; width]
+    for step in 0..width {
+      maps.advance(edit x, edit y)
+      for k in 0..width {
+        p = frame.place(Point { x: x[k], y: y[k] })
+        (placed_x[step][k], placed_y[step][k]) = (p.x, p.y)
+      }
+    }
+
+    (steps_x, steps_y) = (lanes.transposed(placed_x), lanes.transposed(placed_y))
+    for lane in 0..width {
+      at = lead + lane * stretch_steps + block * width
+      for k in 0..width { @x[at + k] = steps_x[lane][k] }
+      for k in 0..width { @y[at + k] = steps_y[lane][k] }
+    }
+  }
+}
+
+inline fn Batch.share(self, group: Int, side: Side, edit shares: Shares) {
+  require 0 <= group < batch_groups
+
+  (at, last, gutter) = (lead + group * group_size, F64(side - 1), F64(side * side))
+  var parts = [[F32(0); group_size]; 8], corner = [u32(0); group_size]
+  for k in 0..group_size {
+    (dx, dy) = (@x[at + k] - @x[at + k - 1], @y[at + k] - @y[at + k - 1])
+    travel = (dx * dx + dy * dy).sqrt()
+
+    (x, y) = (@x[at + k] + last / 2.0, @y[at + k] + last / 2.0)
+    (column, row) = (x.floor(), y.floor())
+    is_inside = (0.0 <= x) & (x < last) & (0.0 <= y) & (y < last)
+    cell = if is_inside { row.mul_add(F64(side), column) } else { gutter }
+    corner[k] = u32(cell.to_int_clamped(0, 1 << 30))
+
+    (right, down) = (x - column, y - row)
+    (left, up) = (1.0 - right, 1.0 - down)
+    (parts[0][k], parts[1][k]) = (F32(left * up), F32(left * up * travel))
+    (parts[2][k], parts[3][k]) = (F32(right * up), F32(right * up * travel))
+    (parts[4][k], parts[5][k]) = (F32(left * down), F32(left * down * travel))
+    (parts[6][k], parts[7][k]) = (F32(right * down), F32(right * down * travel))
+  }
+
+  var upper = [[F32(0); group_size]; 4], lower = [[F32(0); group_size]; 4]
+  for row in 0..4 {
+    for k in 0..group_size { upper[row][k] = parts[k % 4][k / 4 * 4 + row] }
+    for k in 0..group_size { lower[row][k] = parts[4 + k % 4][k / 4 * 4 + row] }
+  }
+
+  for row in 0..4 {
+    for k in 0..group_size { shares.upper[row * group_size + k] = upper[row][k] }
+    for k in 0..group_size { shares.lower[row * group_size + k] = lower[row][k] }
+  }
+
+  for k in 0..group_size { shares.corner[k] = corner[k] }
+}
+
+inline fn add(edit sums: [F32], side: Side, shares: Shares, next: Shares) {
+  for point in 0..group_size {
+    sums.prefetch(2 * Int(next.corner[point]))
+    sums.prefetch(2 * Int(next.corner[point]) + 2 * side)
+
+    at = 2 * Int(shares.corner[point])
+    edit cells = sums[at..at + 2 * side + 4]
+    for k in 0..4 { cells[k] += shares.upper[place_of(point) + k] }
+    for k in 0..4 { cells[2 * side + k] += shares.lower[place_of(point) + k] }
+  }
+}
