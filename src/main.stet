@@ -50,7 +50,7 @@ fn run(options: Options) {
 fn save(group: [Sheet], folder: Path) {
   for i, image in parallel.map(group, sheet => sheet.render()) {
     name = group[i].file_name()
-    io.save("{folder}/{name}", image)
+    io.save_with("{folder}/{name}", add => image.write(add))
     Console.print("{name}: {group[i].caption()}")
   }
 }

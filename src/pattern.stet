@@ -2,7 +2,10 @@
 // small ones fill the gaps. Each of the four faces another way, so the paper has no top.
 import ./motif { Ink, Motif }
 import ./palettes { Color, Palette }
-import ./png { Tile }
+import ./png
+
+// A square of `side` by `side` pixels, row by row, with a byte each for red, green and blue.
+pub data Tile { side: png.Side, rgb: List<u8> } where rgb.size == side * side * 3
 
 // The large copies are 0.71 of a tile apart, so at 0.69 of a tile across they nearly touch.
 pub fn motif_side(tile_side: png.Side) -> Int { tile_side * 69 / 100 }

@@ -1,9 +1,7 @@
 // Writes a repeating pattern as a PNG that knows its printed size.
 import crc
-import ./zlib
-
-// A square of `side` by `side` pixels, row by row, with a byte each for red, green and blue.
-pub data Tile { side: Side, rgb: List<u8> } where rgb.size == side * side * 3
+import parallel
+import ./zlib { Compressor, Part }
 
 // A row of the tile has to fit in DEFLATE's window.
 pub type Side = Int where 1 <= it <= 10_000
@@ -11,41 +9,133 @@ pub type Side = Int where 1 <= it <= 10_000
 pub type Length = Int where 1 <= it < 1 << 31
 pub data Page { width: Length, height: Length, dots_per_inch: u16 }
 
+// A file that's ready to write. It's far smaller than the file, since the repeats are only listed.
+pub type Image { head: List<u8>, pixels: zlib.Stream }
+
 const signature: [u8; 8] = [0x89, 'P', 'N', 'G', '\r', '\n', 0x1a, '\n']
 
-// Covers the page with the tile, from the top left corner. `comment` has to be ASCII.
-pub fn encode(tile: Tile, page: Page, comment: Str) -> List<u8> {
+// Covers the page with a square tile, from the top left corner. `draw(y, edit rgb)` has to fill in
+// row y of the tile, with a byte each for red, green and blue. `comment` has to be ASCII.
+pub fn encode(side: Side, page: Page, comment: Str, draw: pure fn(Int, edit [u8])) -> Image {
   require comment.is_ascii()
 
   dots_per_meter = u32((Int(page.dots_per_inch) * 10_000 + 127) / 254).be_bytes()
   size = concat([u32(page.width).be_bytes(), u32(page.height).be_bytes()])
-  one_pixel_or_tile_back: [zlib.Distance; 2] = [3, tile.side * 3]
 
-  var file = copy signature[..]
-  add_chunk(edit file, "IHDR", size + [8, 2, 0, 0, 0])  // It's 8-bit RGB, and isn't interlaced.
-  add_chunk(edit file, "pHYs", concat([dots_per_meter, dots_per_meter]) + [1])
-  add_chunk(edit file, "tEXt", concat(["Comment\0", comment]))
-  add_chunk(edit file, "IDAT", zlib.compress(scanlines(tile, page), one_pixel_or_tile_back))
-  add_chunk(edit file, "IEND", [])
-  file
+  var head = copy signature[..]
+  head.extend(chunk("IHDR", size + [8, 2, 0, 0, 0]))  // It's 8-bit RGB, and isn't interlaced.
+  head.extend(chunk("pHYs", concat([dots_per_meter, dots_per_meter]) + [1]))
+  head.extend(chunk("tEXt", concat(["Comment\0", comment])))
+  Image { head, pixels: compress(Layout { side, page }, draw) }
 }
 
-fn scanlines(tile: Tile, page: Page) -> List<u8> {
-  var lines = List<u8>()
-  lines.reserve((1 + page.width * 3) * page.height)
-  for y in 0..page.height {
-    lines.push(0)  // The line isn't filtered.
-    row = tile.rgb[(y % tile.side) * tile.side * 3..]
-    for x in 0..page.width by tile.side { lines.extend(row[..min(tile.side, page.width - x) * 3]) }
+// Passes the file's bytes to `add`, a piece at a time.
+pub fn Image.write<E>(self, add: fn([u8]) fails E) fails E {
+  add(concat([@head, u32(@pixels.size()).be_bytes(), "IDAT"]))
+  var sum = crc.crc32(0, "IDAT")
+  @pixels.write(piece => {
+    sum = crc.crc32(sum, piece)
+    add(piece)
+  })
+
+  add(concat([sum.be_bytes(), chunk("IEND", [])]))
+}
+
+fn chunk(name: Str, contents: [u8]) -> List<u8> {
+  named = concat([name, contents])
+  concat([u32(contents.size).be_bytes(), named, crc.crc32(0, named).be_bytes()])
+}
+
+// The page is compressed in bands of a few lines, which begin afresh at the top of each tile.
+const band_lines = 24
+const bands_per_job = 5
+
+data Layout { side: Side, page: Page }
+data Band { top: Size, bottom: Size }
+
+// Each line begins with a byte that names its filter.
+fn Layout.line_size(self) -> Size { 1 + @page.width * 3 }
+
+// How many lines above and below a band its matches can reach.
+fn Layout.lines_above(self) -> Size { (@side * 3).ceil_div(@line_size()) }
+fn Layout.lines_below(self) -> Size { zlib.longest_match.ceil_div(@line_size()) }
+
+// Whether the page has all the lines that a band can reach.
+fn Layout.is_inner(self, band: Band) -> Bool {
+  band.top >= @lines_above() and band.bottom + @lines_below() <= @page.height
+}
+
+fn Layout.bands(self) -> List<Band> {
+  var bands = List<Band>()
+  for tile_top in 0..@page.height by @side {
+    tile_bottom = min(tile_top + @side, @page.height)
+    for top in tile_top..tile_bottom by band_lines {
+      bands.push(Band { top, bottom: min(top + band_lines, tile_bottom) })
+    }
   }
 
-  lines
+  bands
 }
 
-fn add_chunk(edit file: List<u8>, name: Str, contents: [u8]) {
-  file.put_be32(u32(contents.size))
-  start = file.size
-  file.extend(name)
-  file.extend(contents)
-  file.put_be32(crc.crc32(0, file[start..]))
+// An inner band has the same codes as the one a tile above it, so most bands aren't compressed.
+fn compress(layout: Layout, draw: pure fn(Int, edit [u8])) -> zlib.Stream {
+  (bands, per_tile) = (layout.bands(), layout.side.ceil_div(band_lines))
+  var originals = List<Band>(), order = List<Size>()
+  for i, band in bands {
+    if i >= per_tile and layout.is_inner(band) and layout.is_inner(bands[i - per_tile]) {
+      order.push(order[i - per_tile])
+    } else {
+      order.push(originals.size)
+      originals.push(band)
+    }
+  }
+
+  jobs = parallel.filled_by(originals.size.ceil_div(bands_per_job), job => {
+    var press = Press.new(layout)
+    originals.chunk_up_to(job, bands_per_job).map(band => press.part(band, 0, draw))
+  })
+
+  var parts = List<Part>()
+  for job in take jobs { parts.append(job) }
+
+  // A match seldom runs on from one band into the next. If it does, that one is done again.
+  for i in 1..bands.size {
+    covered = parts[order[i - 1]].overrun
+    if covered > 0 {
+      var press = Press.new(layout)
+      order[i] = parts.size
+      parts.push(press.part(bands[i], covered, draw))
+    }
+  }
+
+  zlib.Stream { parts, order }
+}
+
+// The space that's needed to compress a band.
+type Press { layout: Layout, compressor: Compressor, row: List<u8>, lines: List<u8> = [] }
+
+fn Press.new(layout: Layout) -> Press {
+  one_pixel_or_tile_back: [zlib.Distance; 2] = [3, layout.side * 3]
+  Press {
+    layout,
+    compressor: Compressor.new(one_pixel_or_tile_back),
+    row: List.filled(layout.side * 3, 0),
+  }
+}
+
+fn Press.part(edit self, band: Band, covered: Size, draw: pure fn(Int, edit [u8])) -> Part {
+  (side, page, line_size) = (@layout.side, @layout.page, @layout.line_size())
+  first = max(band.top - @layout.lines_above(), 0)
+  end = min(band.bottom + @layout.lines_below(), page.height)
+
+  @lines.clear()
+  @lines.reserve((end - first) * line_size)
+  for y in first..end {
+    draw(y % side, edit @row)
+    @lines.push(0)  // The line isn't filtered.
+    for x in 0..page.width by side { @lines.extend(@row[..min(side, page.width - x) * 3]) }
+  }
+
+  (from, to) = ((band.top - first) * line_size, (band.bottom - first) * line_size)
+  @compressor.part(@lines, from, to, covered)
 }

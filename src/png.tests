@@ -1,5 +1,13 @@
 import random
 import ./inflate
+import ./plain_zlib
+
+fn file_of(side: Side, tile: [u8], page: Page, comment: Str) -> List<u8> {
+  var file = List<u8>()
+  image = encode(side, page, comment, (y, edit rgb) => rgb.copy_from(tile.chunk(y, side * 3)))
+  image.write(piece => file.extend(piece))
+  file
+}
 
 // Takes a file apart, and checks each chunk's CRC.
 fn chunks_of(file: [u8]) -> Map<Text, List<u8>> {
@@ -17,11 +25,27 @@ fn chunks_of(file: [u8]) -> Map<Text, List<u8>> {
 
 test "the file gives its size, resolution and comment" {
   page = Page { width: 258, height: 3, dots_per_inch: 300 }
-  chunks = chunks_of(encode(Tile { side: 1, rgb: [1, 2, 3] }, page, "for Ann"))
+  chunks = chunks_of(file_of(1, [1, 2, 3], page, "for Ann"))
   expect chunks.keys() == ["IHDR", "pHYs", "tEXt", "IDAT", "IEND"]
   expect chunks["IHDR"] == [0, 0, 1, 2, 0, 0, 0, 3, 8, 2, 0, 0, 0]
   expect chunks["pHYs"] == [0, 0, 0x2e, 0x23, 0, 0, 0x2e, 0x23, 1]  // 11,811 dots a meter
   expect chunks["tEXt"] == "Comment\0for Ann".bytes
+}
+
+fn expect_repeats(side: Side, tile: [u8], width: Length, height: Length) {
+  var expected = List<u8>()
+  for y in 0..height {
+    expected.push(0)
+    for x in 0..width {
+      for channel in 0..3 {
+        expected.push(tile[((y % side) * side + x % side) * 3 + channel])
+      }
+    }
+  }
+
+  stream = chunks_of(file_of(side, tile, Page { width, height, dots_per_inch: 72 }, ""))["IDAT"]
+  expect inflate.decompress(stream) == expected
+  expect stream == plain_zlib.compress(expected, [3, side * 3])
 }
 
 type Small = Int where 1 <= it <= 20
@@ -31,17 +55,14 @@ test "the tile repeats across the page, and is cut off at its edges" (
   width: Small,
   height: Small,
 ) {
-  var rng = random.new(1), expected = List<u8>()
-  tile = Tile { side, rgb: rng.bytes(side * side * 3) }
-  for y in 0..height {
-    expected.push(0)
-    for x in 0..width {
-      for channel in 0..3 {
-        expected.push(tile.rgb[((y % side) * side + x % side) * 3 + channel])
-      }
-    }
-  }
+  var rng = random.new(1)
+  expect_repeats(side, rng.bytes(side * side * 3), width, height)
+}
 
-  file = encode(tile, Page { width, height, dots_per_inch: 72 }, "")
-  expect inflate.decompress(chunks_of(file)["IDAT"]) == expected
+// Black matches the zero that begins each line, so matches run on from one band into the next.
+test "a tall page that's mostly black has the plain bytes" (side: u8, width: Small, bright: u8) {
+  var rng = random.new(bright)
+  tile_side = 1 + Int(side) / 4
+  tile = rng.bytes(tile_side * tile_side * 3).map(byte => if byte < bright / 4 { byte } else { 0 })
+  expect_repeats(tile_side, tile, width * 2, 3 * tile_side + width)
 }

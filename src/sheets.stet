@@ -48,8 +48,11 @@ pub fn Sheet.caption(self) -> Text {
   "map {@winner.code.letters()}, exponent {@winner.exponent.to_fixed(3)}, {@palette.name}"
 }
 
-pub fn Sheet.render(self) -> List<u8> {
+pub fn Sheet.render(self) -> png.Image {
   plotted = motif.plot(@winner, pattern.motif_side(tile_side), @angle)
   page = png.Page { width: @paper.width, height: @paper.height, dots_per_inch }
-  png.encode(pattern.tile(plotted, @palette, tile_side), page, "seed {@seed}, {@caption()}")
+  tile = pattern.tile(plotted, @palette, tile_side)
+  png.encode(tile_side, page, "seed {@seed}, {@caption()}", (y, edit rgb) => {
+    rgb.copy_from(tile.rgb.chunk(y, tile_side * 3))
+  })
 }
