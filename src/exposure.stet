@@ -15,13 +15,27 @@ pub inline fn Hits.step_length(self) -> F64 { F64(@travel) / F64(@count) }
 // which catches the strays that fall outside it.
 pub data Exposure { side: Side, sums: List<F32> }
 
-// The gutter has room for a stray's four cells, and for a vector that's read from the last cell.
+// The gutter has room for a stray's four cells, and for a `row` that begins at the last cell.
 pub fn Exposure.new(side: Side) -> Exposure {
-  Exposure { side, sums: List.filled(2 * (side * side + side + group_size), F32(0)) }
+  Exposure { side, sums: List.filled(2 * (side * side + side + 16), F32(0)) }
 }
 
 pub inline fn Exposure.hits(self, cell: Int) -> Hits {
   Hits { count: @sums[2 * cell], travel: @sums[2 * cell + 1] }
+}
+
+pub data Row { counts: [F32; 16], travels: [F32; 16] }
+
+// The hits on sixteen cells from `first` on. Any from `end` on count as bare.
+pub inline fn Exposure.row(self, first: Size, end: Size) -> Row {
+  (pairs, inside) = (@sums[2 * first..2 * first + 32], i32(min(end - first, 16)))
+  var counts = [F32(0); 16], travels = [F32(0); 16]
+  for k in 0..16 { (counts[k], travels[k]) = (pairs[2 * k], pairs[2 * k + 1]) }
+  for k in 0..16 {
+    counts[k] = if i32(k) < inside { counts[k] } else { 0.0 }
+  }
+
+  Row { counts, travels }
 }
 
 pub fn Exposure.cells(self) -> List<Hits> { List.filled_by(@side * @side, cell => @hits(cell)) }

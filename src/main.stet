@@ -9,7 +9,7 @@ import ./winners
 
 const points_per_sheet = 4_000_000
 
-// Each sheet that's being rendered holds its whole page in memory.
+// Each sheet that's being rendered holds its plot in memory.
 const sheets_at_once = 6
 
 // Finds a fresh strange attractor for each sheet of wrapping paper.
@@ -48,7 +48,12 @@ fn run(options: Options) {
 }
 
 fn save(group: [Sheet], folder: Path) {
-  for i, image in parallel.map(group, sheet => sheet.render()) {
+  images = parallel.map(group, sheet => {
+    var film = sheets.blank_film()
+    sheet.image(sheet.tile(edit film))
+  })
+
+  for i, image in images {
     name = group[i].file_name()
     io.save_with("{folder}/{name}", add => image.write(add))
     Console.print("{name}: {group[i].caption()}")

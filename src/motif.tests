@@ -1,14 +1,24 @@
+import ./plain_pattern
 import ./samples
 
-fn lace() -> Winner { winners.choose([samples.code(samples.lace)], 1, 50_000)[0] }
+fn lace(angle: F64) -> Exposure {
+  var film = Exposure.new(100)
+  plot(winners.choose([samples.code(samples.lace)], 1, 50_000)[0], angle, edit film)
+  film
+}
+
+fn inks(film: Exposure) -> List<Ink> {
+  motif = Motif.of(film)
+  List.filled_by(film.side * film.side, cell => motif.ink(cell % film.side, cell / film.side))
+}
 
 test "every point lands on the square, at any angle" {
-  total = expose(lace(), 100, each(0.0, 0.8, 2.0)).sum(cell => F64(cell.count))
+  total = lace(each(0.0, 0.8, 2.0)).cells().sum(cell => F64(cell.count))
   expect (total - 50_000.0).abs() < 5.0
 }
 
 test "a motif has bare paper, faint and strong ink, and both ends of its shades" {
-  cells = plot(lace(), 100, 0.0).cells
+  cells = inks(lace(0.0))
   expect cells.all(ink => 0.0 <= ink.strength <= 1.0 and 0.0 <= ink.shade <= 1.0)
   expect cells[0] == Ink {}
   inked = cells.filter(ink => ink.strength > 0.0)
@@ -18,5 +28,15 @@ test "a motif has bare paper, faint and strong ink, and both ends of its shades"
 }
 
 test "cells that are all alike get the middle shade" {
-  expect develop([Hits { count: 2.0, travel: 4.0 }, Hits {}]).map(ink => ink.shade) == [0.5, 0.0]
+  var film = Exposure.new(2)
+  film.sums[..2].copy_from([2.0, 4.0])
+  expect inks(film).map(ink => ink.shade) == [0.5, 0.0, 0.0, 0.0]
+}
+
+test "the inks are the plain ones to the last bit, at full size and shrunk" {
+  film = lace(0.0)
+  (motif, plain) = (Motif.of(film), plain_pattern.develop(film.cells()))
+  expect inks(film) == plain
+  expect List.filled_by(33 * 33, cell => motif.shrunk_ink(cell % 33, cell / 33))
+    == plain_pattern.shrunk(plain_pattern.Motif { side: 100, cells: plain }, 3).cells
 }

@@ -1,5 +1,6 @@
 // The colors of the paper and of its inks.
 import random
+import ./motif { Ink }
 
 // Each channel is from 0 to 255.
 pub data Color { red: F64, green: F64, blue: F64 }
@@ -46,5 +47,21 @@ pub fn Color.toward(self, other: Color, share: F64) -> Color {
 }
 
 pub fn Color.bytes(self) -> [u8; 3] { [byte(@red), byte(@green), byte(@blue)] }
+
+// Red is in the lowest byte, and blue in the third.
+pub fn Color.pixel(self) -> u32 {
+  u32(byte(@red)) | (u32(byte(@green)) << 8) | (u32(byte(@blue)) << 16)
+}
+
+// The color that a pixel gets when `ink` is laid over it.
+pub fn Palette.over(self, under: u32, ink: Ink) -> u32 {
+  if ink.strength == 0.0 { return under }
+  Color { red: F64(under & 0xff), green: F64((under >> 8) & 0xff), blue: F64(under >> 16) }.toward(
+    @ink(ink.shade),
+    ink.strength,
+  ).pixel()
+}
+
+pub fn Palette.bare(self) -> u32 { color(@paper).pixel() }
 
 fn byte(channel: F64) -> u8 { u8((channel + 0.5).to_int_clamped(0, 255)) }

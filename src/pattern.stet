@@ -1,57 +1,123 @@
 // Lays a motif out on a tile that repeats with no seam. Large copies sit on a diagonal lattice, and
 // small ones fill the gaps. Each of the four faces another way, so the paper has no top.
-import ./motif { Ink, Motif }
-import ./palettes { Color, Palette }
+import ./motif { Motif }
+import ./palettes { Palette }
 import ./png
-
-// A square of `side` by `side` pixels, row by row, with a byte each for red, green and blue.
-pub data Tile { side: png.Side, rgb: List<u8> } where rgb.size == side * side * 3
+import ./stamps { Stamp, Stamps }
 
 // The large copies are 0.71 of a tile apart, so at 0.69 of a tile across they nearly touch.
 pub fn motif_side(tile_side: png.Side) -> Int { tile_side * 69 / 100 }
 
-pub fn tile(large: Motif, palette: Palette, side: png.Side) -> Tile {
-  paper = palettes.color(palette.paper).bytes()
-  var rgb = List.filled_by(side * side * 3, i => paper[i % 3])
-  (small, half) = (shrunk(large, 3), side / 2)
-  stamp(edit rgb, side, large, palette, Placement { x: half, y: half, quarter_turns: 0 })
-  stamp(edit rgb, side, large, palette, Placement { x: 0, y: 0, quarter_turns: 2 })
-  stamp(edit rgb, side, small, palette, Placement { x: half, y: 0, quarter_turns: 1 })
-  stamp(edit rgb, side, small, palette, Placement { x: 0, y: half, quarter_turns: 3 })
-  Tile { side, rgb }
+// The stamps are colored as if on bare paper. Strays can make two copies overlap, so each row has
+// `patches`, with the true colors of those pixels.
+pub type Tile {
+  pub readonly side: png.Side,
+  bare_row: List<u8>,
+  stamps: Stamps,
+  patches: List<List<Patch>>,
 }
 
-// Where a copy's center goes.
-data Placement { x: Int, y: Int, quarter_turns: Int }
+data Patch { x: Size, pixel: u32 }
 
+// Where a copy's center goes, in halves of a tile, and which way its stamp's rows and columns run.
+// They're laid down in this order.
+table Placement | is_small: Bool | x: Int | y: Int | across: Int | down: Int {
+  upright       | false          | 1      | 1      | 1           | 1
+  upside_down   | false          | 0      | 0      | -1          | -1
+  turned_right  | true           | 1      | 0      | -1          | 1
+  turned_left   | true           | 0      | 1      | 1           | -1
+}
+
+pub fn tile(motif: Motif, palette: Palette, side: png.Side) -> Tile {
+  require motif.film.side <= side
+
+  bare_row = palettes.color(palette.paper).bytes().repeat(side)
+  var made = Tile { side, bare_row, stamps: stamps.of(motif, palette), patches: [] }
+  patches = List.filled_by(side, y => {
+    made.overlaps(y).map(x => Patch { x, pixel: made.exact_pixel(motif, palette, x, y) })
+  })
+
+  made.patches = patches
+  made
+}
+
+// Fills in row y, with a byte each for red, green and blue.
+pub fn Tile.draw(self, y: Int, edit rgb: [u8]) {
+  rgb.copy_from(@bare_row)
+  @each_run(y, (x, pixels, is_reversed) => {
+    edit out = rgb[3 * x..3 * (x + pixels.size)]
+    if is_reversed {
+      put_pixels(edit out, pixels.size, i => pixels[pixels.size - 1 - i])
+    } else {
+      put_pixels(edit out, pixels.size, i => pixels[i])
+    }
+  })
+
+  for patch in @patches[y] { put_pixels(edit rgb[3 * patch.x..], 1, _ => patch.pixel) }
+}
+
+// Each store but the last spills a byte into the next pixel, which then replaces it.
+inline fn put_pixels(edit rgb: [u8], count: Size, pixel: fn(Int) -> u32) {
+  require count > 0, 3 * count <= rgb.size
+
+  for i in 0..count - 1 { rgb.store_le32(3 * i, pixel(i)) }
+  rgb[3 * count - 3..3 * count].copy_from(pixel(count - 1).le_bytes()[..3])
+}
+
+fn Tile.stamp(self, place: Placement) -> read Stamp {
+  if place.is_small { @stamps.small } else { @stamps.large }
+}
+
+// Which of a stamp's rows or columns falls on one of the tile's, if any does.
+fn Tile.on_stamp(self, place: Placement, at: Int, halves: Int, direction: Int) -> Int? {
+  size = @stamp(place).rows.size
+  found = (size / 2 + direction * (at - halves * (@side / 2))).floor_mod(@side)
+  if found < size { found } else { none }
+}
+
+// Passes on each run of a stamp's pixels in row y, with where it begins and whether it's reversed.
 // What goes over one edge of the tile comes back at the opposite one.
-fn stamp(edit rgb: [u8], side: png.Side, motif: Motif, palette: Palette, place: Placement) {
-  for i, ink in motif.cells {
-    if ink.strength == 0.0 { continue }
-    var x = i % motif.side - motif.side / 2, y = i / motif.side - motif.side / 2
-    for _ in 0..place.quarter_turns { (x, y) = (-y, x) }
+inline fn Tile.each_run(self, y: Int, f: fn(Size, [u32], Bool)) {
+  for place in Placement.all {
+    row = @on_stamp(place, y, place.y, place.down) else continue
+    stamp = @stamp(place)
+    (first, pixels) = (stamp.rows[row].first, stamp.rows[row].pixels[..])
+    if pixels.is_empty() { continue }
 
-    at = ((place.y + y).floor_mod(side) * side + (place.x + x).floor_mod(side)) * 3
-    under = Color { red: F64(rgb[at]), green: F64(rgb[at + 1]), blue: F64(rgb[at + 2]) }
-    rgb[at..at + 3].copy_from(under.toward(palette.ink(ink.shade), ink.strength).bytes())
+    is_reversed = place.across < 0
+    leftmost = if is_reversed { first + pixels.size - 1 } else { first }
+    x = (place.x * (@side / 2) + place.across * (leftmost - stamp.rows.size / 2)).floor_mod(@side)
+    fits = min(pixels.size, @side - x)
+    wraps = pixels.size - fits
+    f(x, if is_reversed { pixels[wraps..] } else { pixels[..fits] }, is_reversed)
+    if wraps > 0 {
+      f(0, if is_reversed { pixels[..wraps] } else { pixels[fits..] }, is_reversed)
+    }
   }
 }
 
-// Averages each square of `factor` by `factor` cells. That thins fine threads, so it adds some ink.
-fn shrunk(motif: Motif, factor: Int) -> Motif {
-  side = motif.side / factor
-  cells = List.filled_by(side * side, i => {
-    var strength = 0.0, shade = 0.0
-    for y in i / side * factor..(i / side + 1) * factor {
-      for ink in motif.cells[y * motif.side + i % side * factor..][..factor] {
-        strength += ink.strength
-        shade += ink.strength * ink.shade
-      }
+// The pixels of row y that are in more than one run.
+fn Tile.overlaps(self, y: Int) -> List<Size> {
+  var runs = List<(Size, Size)>(), xs = List<Size>()
+  @each_run(y, (from, pixels, _) => {
+    for (other_from, other_to) in runs {
+      for x in max(from, other_from)..min(from + pixels.size, other_to) { xs.push(x) }
     }
 
-    if strength == 0.0 { return Ink {} }
-    Ink { strength: (strength / F64(factor * factor)).pow(0.75), shade: shade / strength }
+    runs.push((from, from + pixels.size))
   })
 
-  Motif { side, cells }
+  xs
+}
+
+fn Tile.exact_pixel(self, source: Motif, palette: Palette, x: Int, y: Int) -> u32 {
+  var pixel = palette.bare()
+  for place in Placement.all {
+    column = @on_stamp(place, x, place.x, place.across) else continue
+    row = @on_stamp(place, y, place.y, place.down) else continue
+    ink = if place.is_small { source.shrunk_ink(row, column) } else { source.ink(column, row) }
+    pixel = palette.over(pixel, ink)
+  }
+
+  pixel
 }

@@ -1,9 +1,10 @@
 // Turns winners into printable sheets.
 import math { tau }
 import random
-import ./motif
+import ./exposure { Exposure }
+import ./motif { Motif }
 import ./palettes { Palette }
-import ./pattern
+import ./pattern { Tile }
 import ./png
 import ./winners { Winner }
 
@@ -48,11 +49,15 @@ pub fn Sheet.caption(self) -> Text {
   "map {@winner.code.letters()}, exponent {@winner.exponent.to_fixed(3)}, {@palette.name}"
 }
 
-pub fn Sheet.render(self) -> png.Image {
-  plotted = motif.plot(@winner, pattern.motif_side(tile_side), @angle)
+// One film can be used for any number of sheets.
+pub fn blank_film() -> Exposure { Exposure.new(pattern.motif_side(tile_side)) }
+
+pub fn Sheet.tile(self, edit film: Exposure) -> Tile {
+  motif.plot(@winner, @angle, edit film)
+  pattern.tile(Motif.of(film), @palette, tile_side)
+}
+
+pub fn Sheet.image(self, tile: Tile) -> png.Image {
   page = png.Page { width: @paper.width, height: @paper.height, dots_per_inch }
-  tile = pattern.tile(plotted, @palette, tile_side)
-  png.encode(tile_side, page, "seed {@seed}, {@caption()}", (y, edit rgb) => {
-    rgb.copy_from(tile.rgb.chunk(y, tile_side * 3))
-  })
+  png.encode(tile.side, page, "seed {@seed}, {@caption()}", (y, edit rgb) => tile.draw(y, edit rgb))
 }

@@ -1,0 +1,241 @@
+// A motif in color on bare paper, at full size and shrunk.
+//
+// A color ends up as three bytes, so single precision nearly always settles it. Each one is
+// estimated in lanes, and any estimate that's too near a rounding boundary is worked out exactly.
+import masks
+import parallel
+import ./motif { Motif, shade_gain, shrinkage, strength_gain }
+import ./palettes { Palette }
+
+// Each row only has the pixels from its first inked one to its last.
+pub data Stamp { rows: List<Span> }
+pub data Span { first: Size = 0, pixels: List<u32> = [] }
+
+// The small stamp is on its side, so its rows are the motif's columns.
+pub data Stamps { large: Stamp, small: Stamp }
+
+const width = 16
+type Row = [F32; width]
+
+// An estimated pixel has these flags above its color.
+const color_bits: u32 = 0xff_ffff
+const inked: u32 = 1 << 24
+const doubtful: u32 = 1 << 25
+
+// How many small rows are made in one job, along with their large ones.
+const strip_rows = 23
+
+data Strip { large: List<Span> = [], small: List<u32> = [] }
+
+pub fn of(motif: Motif, palette: Palette) -> Stamps {
+  (side, small_side) = (motif.film.side, motif.film.side / shrinkage)
+  strips = parallel.filled_by(side.ceil_div(strip_rows * shrinkage), number => {
+    top = number * strip_rows * shrinkage
+    paint_strip(motif, palette, top, min(top + strip_rows * shrinkage, side))
+  })
+
+  var large = List<Span>(), small = List<u32>(), column = List.filled(small_side, u32(0))
+  for strip in take strips {
+    small.extend(strip.small)
+    large.append(strip.large)
+  }
+
+  columns = List.filled_by(small_side, x => {
+    for y, edit pixel in column { pixel = small[y * small_side + x] }
+    trimmed(column)
+  })
+
+  Stamps { large: Stamp { rows: large }, small: Stamp { rows: columns } }
+}
+
+// `strengths` and `shades` are totals down each column of the small row that's being made. Each
+// shade is weighted by its strength.
+fn paint_strip(motif: Motif, palette: Palette, top: Size, bottom: Size) -> Strip {
+  (side, brush) = (motif.film.side, Brush.new(motif, palette))
+  room = side.round_up(width * shrinkage)
+  var strip = Strip {}, pixels = List.filled(room, u32(0))
+  var strengths = List.filled(room, F32(0)), shades = List.filled(room, F32(0))
+  for y in top..bottom {
+    brush.estimate_large(motif, y, edit pixels, edit strengths, edit shades)
+    settle(edit pixels, side, x => palette.over(palette.bare(), motif.ink(x, y)))
+    strip.large.push(trimmed(pixels[..side]))
+
+    if y % shrinkage == shrinkage - 1 {
+      brush.estimate_small(strengths, shades, edit pixels[..room / shrinkage])
+      settle(edit pixels, side / shrinkage, x => {
+        palette.over(palette.bare(), motif.shrunk_ink(x, y / shrinkage))
+      })
+
+      strip.small.extend(pixels[..side / shrinkage])
+      strengths.fill(0.0)
+      shades.fill(0.0)
+    }
+  }
+
+  strip
+}
+
+// Replaces any doubtful pixels among the first `count` with exact ones.
+inline fn settle(edit pixels: [u32], count: Size, exact: fn(Int) -> u32) {
+  for first in 0..count by width {
+    edit row = pixels[first..first + width]
+    var doubts = u64(masks.bitmask_x16(k => row[k] & doubtful != 0))
+    while doubts != 0 {
+      lane = masks.first_set_bit(doubts)
+      if first + lane < count { row[lane] = inked | exact(first + lane) }
+      doubts = masks.clear_first_set_bit(doubts)
+    }
+  }
+}
+
+simd fn trimmed(pixels: [u32]) -> Span {
+  first = pixels.find_where(pixel => pixel & inked != 0) else return Span {}
+  last = pixels.find_last_where(pixel => pixel & inked != 0) else first
+  Span { first, pixels: pixels[first..last + 1].map(pixel => pixel & color_bits) }
+}
+
+// A channel of the ink, as a distance from the paper's. It's `middle` at a shade of one half, and
+// has one slope below that and another above.
+data Channel { paper: F32, middle: F32, slope_below: F32, slope_above: F32 }
+
+// The formulas of `Motif.ink` and `Palette.over`, in single precision. An estimate is trusted if
+// each channel is further than a margin from being rounded the other way.
+type Brush {
+  count_scale: F32,
+  typical_step: F32,
+  step_scale: F32,
+  channels: [Channel; 3],
+  bare: u32,
+  large_margin: F32,
+  small_margin: F32,
+}
+
+// The margins are at least twice the worst error, given that exp is within one unit in the last
+// place. With u = 2^-24 and r = typical_step * step_scale:
+// - A strength is off by at most 3u, and a shade by (4 + r / 2) u.
+// - A channel moves by up to 255 with the strength and 510 with the shade, and its own arithmetic
+//   adds 1,000 u. That comes to (3,800 + 255 r) u, or 0.00023 + 0.000015 r.
+// - A small pixel whose mean strength is below 0.0002 is within 0.43 of the paper's color, and
+//   rounds to it. Above that, the power and the division magnify a strength's error at most 8.5
+//   times, which with the extra sums comes to 0.0023 + 0.000015 r.
+fn Brush.new(motif: Motif, palette: Palette) -> Brush {
+  step_scale = if motif.spread > 0.0 { 2.0 * shade_gain / motif.spread } else { 0.0 }
+  shade_margin = 0.000_03 * motif.typical_step * step_scale
+  Brush {
+    count_scale: F32(strength_gain / motif.typical_count),
+    typical_step: F32(motif.typical_step),
+    step_scale: F32(step_scale),
+    channels: [channel_of(palette, 16), channel_of(palette, 8), channel_of(palette, 0)],
+    bare: palette.bare(),
+    large_margin: F32(0.0005 + shade_margin),
+    small_margin: F32(0.005 + shade_margin),
+  }
+}
+
+fn channel_of(palette: Palette, shift: Int) -> Channel {
+  (paper, low) = (F32((palette.paper >> shift) & 0xff), F32((palette.low >> shift) & 0xff))
+  (middle, high) = (F32((palette.middle >> shift) & 0xff), F32((palette.high >> shift) & 0xff))
+  Channel {
+    paper,
+    middle: middle - paper,
+    slope_below: 2.0 * (middle - low),
+    slope_above: 2.0 * (high - middle),
+  }
+}
+
+// Estimates the pixels of row y, and adds its inks to the totals.
+simd fn Brush.estimate_large(
+  self,
+  motif: Motif,
+  y: Size,
+  edit pixels: [u32],
+  edit strengths: [F32],
+  edit shades: [F32],
+) {
+  side = motif.film.side
+  for x in 0..side by width {
+    cells = motif.film.row(y * side + x, (y + 1) * side)
+    edit out = pixels[x..x + width]
+    if masks.bitmask_x16(k => cells.counts[k] > 0.0) == 0 {
+      for k in 0..width { out[k] = @bare }
+      continue
+    }
+
+    var strength = [F32(0); width], shade = [F32(0); width]
+    for k in 0..width {
+      offset = if cells.counts[k] > 0.0 {
+        cells.travels[k] / cells.counts[k] - @typical_step
+      } else {
+        0.0
+      }
+
+      strength[k] = 1.0 - (-@count_scale * cells.counts[k]).exp()
+
+      // This is the same as 0.5 + 0.5 tanh(z / 2).
+      shade[k] = 1.0 / (1.0 + (-@step_scale * offset).exp())
+    }
+
+    edit total_strength = strengths[x..x + width]
+    edit total_shade = shades[x..x + width]
+    for k in 0..width { total_strength[k] += strength[k] }
+    for k in 0..width { total_shade[k] += strength[k] * shade[k] }
+    colors = @colors(strength, shade, @large_margin)
+    for k in 0..width { out[k] = colors[k] }
+  }
+}
+
+simd fn Brush.estimate_small(self, strengths: [F32], shades: [F32], edit pixels: [u32]) {
+  for x in 0..pixels.size by width {
+    (totals, weighted) = (squares(strengths, x), squares(shades, x))
+    var strength = [F32(0); width], shade = [F32(0); width]
+    for k in 0..width {
+      root = (totals[k] / F32(shrinkage * shrinkage)).sqrt()
+      strength[k] = root * root.sqrt()
+      shade[k] = if totals[k] == 0.0 { 0.0 } else { weighted[k] / totals[k] }
+    }
+
+    colors = @colors(strength, shade, @small_margin)
+    edit out = pixels[x..x + width]
+    for k in 0..width { out[k] = colors[k] }
+  }
+}
+
+// Adds up the columns of each small cell from x on.
+inline fn squares(columns: [F32], x: Size) -> Row {
+  three = columns[x * shrinkage..(x + width) * shrinkage]
+  var totals = [F32(0); width]
+  for k in 0..width {
+    totals[k] = three[3 * k] + three[3 * k + 1] + three[3 * k + 2]
+  }
+
+  totals
+}
+
+// Ink that's too faint to show in single precision can't change any pixel, so it counts as none.
+inline fn Brush.colors(self, strength: Row, shade: Row, margin: F32) -> [u32; width] {
+  var packed = [F32(0); width], worst = [F32(0); width], pixels = [u32(0); width]
+  for i in 0..3 {
+    channel = @channels[2 - i]
+    for k in 0..width {
+      slope = if shade[k] < 0.5 { channel.slope_below } else { channel.slope_above }
+      value = (shade[k] - 0.5).mul_add(slope, channel.middle).mul_add(strength[k], channel.paper)
+      nearest = value.round_half_even()
+      packed[k] = packed[k].mul_add(256.0, nearest)
+
+      // A NaN in the last channel is kept, and a NaN in any is in all of them.
+      worst[k] = if worst[k] > (value - nearest).abs() { worst[k] } else { (value - nearest).abs() }
+    }
+  }
+
+  for k in 0..width {
+    flags = if worst[k] < 0.5 - margin {
+      if strength[k] > 0.0 { inked } else { 0 }
+    } else {
+      doubtful
+    }
+
+    pixels[k] = u32(packed[k].to_int_clamped(0, color_bits)) | flags
+  }
+
+  pixels
+}
