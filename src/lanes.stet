@@ -1,5 +1,5 @@
 // Many maps side by side, one in each of a row's `n` lanes.
-import ./quadratic { Point, Quadratic }
+import ./quadratic { Number, Point, Quadratic }
 
 pub data Points<n> { x: [F64; n], y: [F64; n] }
 pub data Maps<n> { a: [[F64; n]; 12] }
@@ -12,6 +12,37 @@ pub inline fn Points.set<n>(edit self, lane: Int, p: Point) { (@x[lane], @y[lane
 
 // Every lane holds the map that takes everything to the origin.
 pub inline fn Maps.blank<n>() -> Maps<n> { Maps { a: [[0.0; n]; 12] } }
+
+pub inline fn Maps.get<n>(self, lane: Int) -> Quadratic {
+  var a = [0.0; 12]
+  for i in 0..12 { a[i] = @a[i][lane] }
+  Quadratic { a }
+}
+
+const half_codes = 25.pow(6)
+
+// The maps whose codes have these numbers. A number is too long for a float, but half of one fits.
+pub inline fn Maps.numbered<n>(numbers: [Number; n]) -> Maps<n> {
+  var maps = Maps<n>.blank(), halves = [[i32(0); n]; 2]
+  for k, number in numbers {
+    (halves[0][k], halves[1][k]) = (i32(number % half_codes), i32(number / half_codes))
+  }
+
+  for half in 0..2 {
+    var rest = [0.0; n]
+    for k in 0..n { rest[k] = F64(halves[half][k]) }
+    for i in 0..6 {
+      for k in 0..n {
+        // Adding a half keeps the quotient well clear of a whole number, despite its rounding.
+        quotient = rest[k].mul_add(1.0 / 25.0, 0.5 / 25.0).floor()
+        maps.a[6 * half + i][k] = (quotient.mul_add(-25.0, rest[k]) - 12.0) / 10.0
+        rest[k] = quotient
+      }
+    }
+  }
+
+  maps
+}
 
 pub inline fn Maps.set<n>(edit self, lane: Int, map: Quadratic) {
   for i in 0..12 { @a[i][lane] = map.a[i] }

@@ -3,7 +3,7 @@ import ./samples
 fn find(letters: Str) -> Find {
   code = samples.code(letters)
   :chaotic(exponent) = trial.judge(code.map()) else panic("the samples are chaotic")
-  Find { code, exponent }
+  Find { code, exponent, end: trial.end_of(code.map()) }
 }
 
 test "lace ranks above a solid shape, wherever they stand in a group" {

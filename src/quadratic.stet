@@ -27,9 +27,16 @@ pub type Digit = u8 where it < 25
 const coefficients: List<F64> = List.filled_by(25, digit => F64(digit - 12) / 10.0)
 const code_count = 25.pow(12)
 
+// A code's digits, read as a number whose lowest digit comes first.
+pub type Number = Int where 0 <= it < code_count
+
 // Every code is equally likely.
-pub fn Code.draw(edit rng: random.Rng) -> Code {
-  var rest = u64(rng.below(code_count)), digits: [Digit; 12] = [0; 12]
+pub inline fn draw_number(edit rng: random.Rng) -> Number { rng.below(code_count) }
+
+pub fn Code.draw(edit rng: random.Rng) -> Code { Code.numbered(draw_number(edit rng)) }
+
+pub fn Code.numbered(number: Number) -> Code {
+  var rest = u64(number), digits: [Digit; 12] = [0; 12]
   for i in 0..12 {
     digits[i] = u8(rest % 25)
     rest /= 25

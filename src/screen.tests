@@ -1,6 +1,12 @@
 import random
-import ./quadratic { Code }
+import ./quadratic { Code, Quadratic }
 import ./samples
+
+fn pack(maps: [Quadratic]) -> Candidates {
+  var rows = List.filled(maps.size.ceil_div(width), Maps<width>.blank())
+  for i, map in maps { rows[i / width].set(i % width, map) }
+  Candidates { rows, count: maps.size }
+}
 
 // Maps that leave the pool at very different stages, or overflow and stay in their lanes.
 table Kind      | map: Quadratic {
@@ -19,15 +25,16 @@ table Kind      | map: Quadratic {
 test "random maps get the plain verdicts, down to each exponent's last bit" {
   var rng = random.new(3)
   maps = List.filled_by(3001, _ => Code.draw(edit rng).map())
-  verdicts = side_by_side(maps)
-  expect verdicts == one_at_a_time(maps)
+  screened = side_by_side(pack(maps))
+  expect screened == one_at_a_time(pack(maps))
+  verdicts = screened.verdicts
   expect [Verdict.flew_apart, :point, :cycle, :orderly].all(verdict => verdicts.has(verdict))
   expect verdicts.count(verdict => verdict is :chaotic(_)) > width
 }
 
 test "any mix of maps gets the plain verdicts" (runs: [(Kind, u8)]) {
   maps = runs.first_items(8).flat_map(((kind, count)) => List.filled(count % 20, kind.map))
-  expect side_by_side(maps) == one_at_a_time(maps)
+  expect side_by_side(pack(maps)) == one_at_a_time(pack(maps))
 }
 
 test "a map in any lane is undisturbed by a block full of runaways" {
@@ -37,14 +44,14 @@ test "a map in any lane is undisturbed by a block full of runaways" {
   var expected = List.filled(width + 1, Verdict.flew_apart)
   maps[lane] = Kind.chaotic.map
   expected[lane] = trial.judge(Kind.chaotic.map)
-  expect side_by_side(maps) == expected
+  expect side_by_side(pack(maps)).verdicts == expected
 }
 
 test "a brief runaway is caught on either axis" {
   for far in [-1001.0, 1001.0] {
     upright = Quadratic { a: [0.0, 0.0, 0.0, 0.0, 0.0, 0.0, far, 0.0, 0.0, 0.0, -1.0, 0.0] }
-    expect side_by_side([samples.flip(far), upright]) == [:flew_apart, :flew_apart]
+    expect side_by_side(pack([samples.flip(far), upright])).verdicts == [:flew_apart, :flew_apart]
   }
 }
 
-expect side_by_side([]) == []
+expect side_by_side(pack([])).verdicts == []

@@ -1,8 +1,9 @@
 // Draws a seed's candidates, and screens them on all cores.
 import parallel
 import random
-import ./quadratic { Code }
-import ./screen
+import ./lanes { Maps }
+import ./quadratic { Code, Number, Point }
+import ./screen { Candidates, Screened, width }
 import ./trial { Verdict }
 
 // Each batch draws from its own stream, so the cores can't affect what's drawn. Changing this size
@@ -10,7 +11,8 @@ import ./trial { Verdict }
 const batch_size = 2048
 const parts = 64
 
-pub data Find { code: Code, exponent: F64 }
+// `end` is where the orbit was when its trial ended.
+pub data Find { code: Code, exponent: F64, end: Point }
 
 // `chaotic` is in the order that the candidates were drawn.
 pub data Findings {
@@ -33,13 +35,28 @@ pub fn run(seed: u64, candidates: Int, check: Bool) -> Findings {
     (edit findings, batch) => {
       var rng = random.stream(seed, batch)
       size = min(batch_size, candidates - batch * batch_size)
-      codes = List.filled_by(size, _ => Code.draw(edit rng))
-      verdicts = screen.side_by_side(codes.map(code => code.map()))
-      if check { compare_with_plain(codes, verdicts) }
-      for i, code in codes { findings.add(code, verdicts[i]) }
+      numbers = List.filled_by(size, _ => quadratic.draw_number(edit rng))
+      screened = screen.side_by_side(candidates_of(numbers))
+      if check {
+        compare_with_plain(numbers.map(Code.numbered), screened.verdicts)
+      }
+
+      findings.add(numbers, screened)
     },
     (edit findings, take later) => findings.join(later),
   )
+}
+
+simd fn candidates_of(numbers: [Number]) -> Candidates {
+  var rows = List<Maps<width>>()
+  rows.reserve(numbers.size.ceil_div(width))
+  for chunk in numbers.chunks(width) {
+    var row: [Number; width] = [0; width]
+    row[..chunk.size].copy_from(chunk)
+    rows.push(Maps.numbered(row))
+  }
+
+  Candidates { rows, count: numbers.size }
 }
 
 fn compare_with_plain(codes: [Code], verdicts: [Verdict]) {
@@ -48,14 +65,21 @@ fn compare_with_plain(codes: [Code], verdicts: [Verdict]) {
   }
 }
 
-fn Findings.add(edit self, code: Code, verdict: Verdict) {
-  match verdict {
-    :flew_apart => @flew_apart += 1
-    :point => @points += 1
-    :cycle => @cycles += 1
-    :orderly => @orderly += 1
-    :chaotic(exponent) => @chaotic.push(Find { code, exponent })
+// The verdicts are counted without branches, since no processor can predict them.
+fn Findings.add(edit self, numbers: [Number], screened: Screened) {
+  var flew_apart = 0, points = 0, cycles = 0, orderly = 0, found = 0
+  for i, verdict in screened.verdicts {
+    flew_apart += Int(verdict is :flew_apart)
+    points += Int(verdict is :point)
+    cycles += Int(verdict is :cycle)
+    orderly += Int(verdict is :orderly)
+    if verdict is :chaotic(exponent) {
+      @chaotic.push(Find { code: Code.numbered(numbers[i]), exponent, end: screened.ends[found] })
+      found += 1
+    }
   }
+
+  @join(Findings { flew_apart, points, cycles, orderly })
 }
 
 fn Findings.join(edit self, later: Findings) {

@@ -24,3 +24,12 @@ test "the check notices a wrong verdict" {
   compare_with_plain([code], [:point])
   expect compare_with_plain([code], [:cycle]) fails Disagreement { .. }
 }
+
+test "maps that are made in lanes have their codes' coefficients" (drawn: [Number]) {
+  extremes: List<Number> = [0, 24, 25, 25.pow(6) - 1, 25.pow(6), 25.pow(12) - 25, 25.pow(12) - 1]
+  numbers = extremes + drawn
+  rows = candidates_of(numbers).rows
+  for i, number in numbers {
+    expect rows[i / width].get(i % width) == Code.numbered(number).map()
+  }
+}
