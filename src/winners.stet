@@ -63,6 +63,6 @@ fn admit(code: Code, take route: Route) -> Winner? {
 
   closing = route.closing(closing_points)
   fitted = try frame.around(closing)
-  if looks.detail_in(fitted, closing) is none { return none }
+  if looks.detail_of(fitted, closing) is none { return none }
   Winner { code, exponent, route: Frozen.of(route), frame: fitted }
 }
