@@ -70,7 +70,7 @@ inline fn place_of(point: Int) -> Int { point % 4 * group_size + point / 4 * 4 }
 // The sums are rounded as they grow, so the points have to be added in their order.
 pub simd fn Exposure.expose(edit self, route: Route, frame: Frame) {
   @sums.fill(0.0)
-  var batch = Batch {}, queue = [Shares {}; 4]
+  var batch = Box.of(Batch {}), queue = [Shares {}; 4]
   (maps, side) = (route.maps(), @side)
   edit sums = @sums[..]
   for done in 0..route.points by batch_size {

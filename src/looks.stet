@@ -49,7 +49,8 @@ type Mark = u32 where it < mark_count
 // Each step of a sketch waits for the one before. So while one group's sketches are being drawn,
 // the last group's are marked on their grids, each row just before it's replaced.
 simd fn details(finds: [Find]) -> List<Int?> {
-  var sketches = [Points<width>.all(trial.start); sketch_steps], marks = [u8(0); mark_count]
+  var sketches = List.filled(sketch_steps, Points<width>.all(trial.start))
+  var marks = Box.of([u8(0); mark_count])
   var frames = Frames<width>.blank(), found = List<Int?>()
   for first in 0..finds.size + width by width {
     group = finds[min(first, finds.size)..].first_items(width)
@@ -69,10 +70,12 @@ simd fn details(finds: [Find]) -> List<Int?> {
 // Marks the sketches, and replaces them with the group's. Returns the totals of the new points.
 inline fn draw_and_mark(
   group: [Find],
-  edit sketches: [Points<width>; sketch_steps],
+  edit sketches: [Points<width>],
   frames: Frames<width>,
   edit marks: [u8; mark_count],
 ) -> Points<width> {
+  require sketches.size == sketch_steps
+
   var maps = Maps<width>.blank(), starts = Points<width>.all(trial.start)
   for lane, find in group {
     maps.set(lane, find.code.map())

@@ -1,16 +1,15 @@
 // Searches a seed's candidates, chooses the winners, and saves a sheet for each.
 import cli
+import cores
 import io
 import parallel
 import ./looks
+import ./press
 import ./search
-import ./sheets { Paper, Sheet }
+import ./sheets { Paper }
 import ./winners
 
 const points_per_sheet = 4_000_000
-
-// Each sheet that's being rendered holds its plot in memory.
-const sheets_at_once = 6
 
 // Finds a fresh strange attractor for each sheet of wrapping paper.
 data Options {
@@ -39,25 +38,16 @@ fn run(options: Options) {
   findings = search.run(seed, options.candidates, options.check)
   Console.print("screened {options.candidates}: {findings.summary()}")
 
-  chosen = winners.choose(looks.rank(findings.chaotic), options.sheets, points_per_sheet)
-  for group in sheets.design(seed, chosen, options.paper).chunks(sheets_at_once) {
-    save(group, folder)
-  }
+  // The rehearsals leave most cores idle, so those get the films ready.
+  (ranked, core_count) = (looks.rank(findings.chaotic), cores.count())
+  film_count = min(min(options.sheets, ranked.size), core_count)
+  (chosen, films) = parallel.both_complete(
+    () => winners.choose(ranked, options.sheets, points_per_sheet),
+    () => parallel.filled_by(film_count, _ => sheets.blank_film()),
+  )
 
+  press.print(sheets.design(seed, chosen, options.paper), folder, core_count, films)
   if chosen.size < options.sheets { fail TooFewWinners { found: chosen.size } }
-}
-
-fn save(group: [Sheet], folder: Path) {
-  images = parallel.map(group, sheet => {
-    var film = sheets.blank_film()
-    sheet.image(sheet.tile(edit film))
-  })
-
-  for i, image in images {
-    name = group[i].file_name()
-    io.save_with("{folder}/{name}", add => image.write(add))
-    Console.print("{name}: {group[i].caption()}")
-  }
 }
 
 fn main() -> u8 {

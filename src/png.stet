@@ -1,6 +1,5 @@
 // Writes a repeating pattern as a PNG that knows its printed size.
 import crc
-import parallel
 import ./zlib { Compressor, Part }
 
 // A row of the tile has to fit in DEFLATE's window.
@@ -14,9 +13,57 @@ pub type Image { head: List<u8>, pixels: zlib.Stream }
 
 const signature: [u8; 8] = [0x89, 'P', 'N', 'G', '\r', '\n', 0x1a, '\n']
 
-// Covers the page with a square tile, from the top left corner. `draw(y, edit rgb)` has to fill in
-// row y of the tile, with a byte each for red, green and blue. `comment` has to be ASCII.
-pub fn encode(side: Side, page: Page, comment: Str, draw: pure fn(Int, edit [u8])) -> Image {
+// How to cover a page with a square tile, from the top left corner. The work comes in pieces, which
+// can be done in any order. `order` says which of the `originals` has each band's codes.
+pub type Plan { layout: Layout, originals: List<Band>, order: List<Size> }
+pub type Piece { parts: List<Part> }
+
+// An inner band has the same codes as the one a tile above it, so most bands aren't compressed.
+pub fn Plan.new(side: Side, page: Page) -> Plan {
+  layout = Layout { side, page }
+  (bands, per_tile) = (layout.bands(), side.ceil_div(band_lines))
+  var originals = List<Band>(), order = List<Size>()
+  for i, band in bands {
+    if i >= per_tile and layout.is_inner(band) and layout.is_inner(bands[i - per_tile]) {
+      order.push(order[i - per_tile])
+    } else {
+      order.push(originals.size)
+      originals.push(band)
+    }
+  }
+
+  Plan { layout, originals, order }
+}
+
+pub fn Plan.piece_count(self) -> Size { @originals.size.ceil_div(bands_per_piece) }
+
+// `draw(y, edit rgb)` has to fill in row y of the tile, with a byte each for red, green and blue.
+pub fn Plan.piece(self, number: Size, draw: fn(Int, edit [u8])) -> Piece {
+  var packer = Packer.new(@layout)
+  Piece {
+    parts: @originals.chunk_up_to(number, bands_per_piece).map(band => packer.part(band, 0, draw)),
+  }
+}
+
+// Takes all the pieces, in order. `comment` has to be ASCII.
+pub fn Plan.image(self, take pieces: List<Piece>, comment: Str, draw: fn(Int, edit [u8])) -> Image {
+  var parts = List<Part>(), order = @order
+  for piece in take pieces { parts.append(piece.parts) }
+
+  // A match seldom runs on from one band into the next. If it does, that one is done again.
+  for i, band in @layout.bands() {
+    covered = if i > 0 { parts[order[i - 1]].overrun } else { 0 }
+    if covered > 0 {
+      var packer = Packer.new(@layout)
+      order[i] = parts.size
+      parts.push(packer.part(band, covered, draw))
+    }
+  }
+
+  Image { head: head_of(@layout.page, comment), pixels: zlib.Stream { parts, order } }
+}
+
+fn head_of(page: Page, comment: Str) -> List<u8> {
   require comment.is_ascii()
 
   dots_per_meter = u32((Int(page.dots_per_inch) * 10_000 + 127) / 254).be_bytes()
@@ -26,7 +73,7 @@ pub fn encode(side: Side, page: Page, comment: Str, draw: pure fn(Int, edit [u8]
   head.extend(chunk("IHDR", size + [8, 2, 0, 0, 0]))  // It's 8-bit RGB, and isn't interlaced.
   head.extend(chunk("pHYs", concat([dots_per_meter, dots_per_meter]) + [1]))
   head.extend(chunk("tEXt", concat(["Comment\0", comment])))
-  Image { head, pixels: compress(Layout { side, page }, draw) }
+  head
 }
 
 // Passes the file's bytes to `add`, a piece at a time.
@@ -48,7 +95,7 @@ fn chunk(name: Str, contents: [u8]) -> List<u8> {
 
 // The page is compressed in bands of a few lines, which begin afresh at the top of each tile.
 const band_lines = 24
-const bands_per_job = 5
+const bands_per_piece = 5
 
 data Layout { side: Side, page: Page }
 data Band { top: Size, bottom: Size }
@@ -77,53 +124,19 @@ fn Layout.bands(self) -> List<Band> {
   bands
 }
 
-// An inner band has the same codes as the one a tile above it, so most bands aren't compressed.
-fn compress(layout: Layout, draw: pure fn(Int, edit [u8])) -> zlib.Stream {
-  (bands, per_tile) = (layout.bands(), layout.side.ceil_div(band_lines))
-  var originals = List<Band>(), order = List<Size>()
-  for i, band in bands {
-    if i >= per_tile and layout.is_inner(band) and layout.is_inner(bands[i - per_tile]) {
-      order.push(order[i - per_tile])
-    } else {
-      order.push(originals.size)
-      originals.push(band)
-    }
-  }
-
-  jobs = parallel.filled_by(originals.size.ceil_div(bands_per_job), job => {
-    var press = Press.new(layout)
-    originals.chunk_up_to(job, bands_per_job).map(band => press.part(band, 0, draw))
-  })
-
-  var parts = List<Part>()
-  for job in take jobs { parts.append(job) }
-
-  // A match seldom runs on from one band into the next. If it does, that one is done again.
-  for i in 1..bands.size {
-    covered = parts[order[i - 1]].overrun
-    if covered > 0 {
-      var press = Press.new(layout)
-      order[i] = parts.size
-      parts.push(press.part(bands[i], covered, draw))
-    }
-  }
-
-  zlib.Stream { parts, order }
-}
-
 // The space that's needed to compress a band.
-type Press { layout: Layout, compressor: Compressor, row: List<u8>, lines: List<u8> = [] }
+type Packer { layout: Layout, compressor: Compressor, row: List<u8>, lines: List<u8> = [] }
 
-fn Press.new(layout: Layout) -> Press {
+fn Packer.new(layout: Layout) -> Packer {
   one_pixel_or_tile_back: [zlib.Distance; 2] = [3, layout.side * 3]
-  Press {
+  Packer {
     layout,
     compressor: Compressor.new(one_pixel_or_tile_back),
     row: List.filled(layout.side * 3, 0),
   }
 }
 
-fn Press.part(edit self, band: Band, covered: Size, draw: pure fn(Int, edit [u8])) -> Part {
+fn Packer.part(edit self, band: Band, covered: Size, draw: fn(Int, edit [u8])) -> Part {
   (side, page, line_size) = (@layout.side, @layout.page, @layout.line_size())
   first = max(band.top - @layout.lines_above(), 0)
   end = min(band.bottom + @layout.lines_below(), page.height)

@@ -4,7 +4,12 @@ import ./plain_zlib
 
 fn file_of(side: Side, tile: [u8], page: Page, comment: Str) -> List<u8> {
   var file = List<u8>()
-  image = encode(side, page, comment, (y, edit rgb) => rgb.copy_from(tile.chunk(y, side * 3)))
+  plan = Plan.new(side, page)
+  pieces = List.filled_by(plan.piece_count(), number => {
+    plan.piece(number, (y, edit rgb) => rgb.copy_from(tile.chunk(y, side * 3)))
+  })
+
+  image = plan.image(pieces, comment, (y, edit rgb) => rgb.copy_from(tile.chunk(y, side * 3)))
   image.write(piece => file.extend(piece))
   file
 }

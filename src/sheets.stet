@@ -9,7 +9,7 @@ import ./png
 import ./winners { Winner }
 
 const dots_per_inch: u16 = 300
-const tile_side = 1200
+const full_tile_side = 1200
 
 // The sizes are in dots.
 pub table Paper | width: png.Length | height: png.Length {
@@ -20,7 +20,14 @@ pub table Paper | width: png.Length | height: png.Length {
   tabloid       | 3300              | 5100
 }
 
-pub data Sheet { seed: u64, winner: Winner, palette: Palette, angle: F64, paper: Paper }
+pub data Sheet {
+  seed: u64,
+  winner: Winner,
+  palette: Palette,
+  angle: F64,
+  paper: Paper,
+  tile_side: png.Side = full_tile_side,
+}
 
 // No palette is used again until all have been.
 pub fn design(seed: u64, chosen: [Winner], paper: Paper) -> List<Sheet> {
@@ -49,15 +56,27 @@ pub fn Sheet.caption(self) -> Text {
   "map {@winner.code.letters()}, exponent {@winner.exponent.to_fixed(3)}, {@palette.name}"
 }
 
-// One film can be used for any number of sheets.
-pub fn blank_film() -> Exposure { Exposure.new(pattern.motif_side(tile_side)) }
+// One film can be used for any number of sheets. The system only provides memory when it's first
+// written to, which takes a while, so that's done here.
+pub fn blank_film(tile_side: png.Side = full_tile_side) -> Exposure {
+  var film = Exposure.new(pattern.motif_side(tile_side))
+  for at in 0..film.sums.size by 1024 { film.sums[at] = 0.0 }
+  film
+}
 
 pub fn Sheet.tile(self, edit film: Exposure) -> Tile {
   motif.plot(@winner, @angle, edit film)
-  pattern.tile(Motif.of(film), @palette, tile_side)
+  pattern.tile(Motif.of(film), @palette, @tile_side)
 }
 
-pub fn Sheet.image(self, tile: Tile) -> png.Image {
-  page = png.Page { width: @paper.width, height: @paper.height, dots_per_inch }
-  png.encode(tile.side, page, "seed {@seed}, {@caption()}", (y, edit rgb) => tile.draw(y, edit rgb))
+pub fn Sheet.plan(self) -> png.Plan {
+  png.Plan.new(@tile_side, png.Page { width: @paper.width, height: @paper.height, dots_per_inch })
+}
+
+pub fn Sheet.piece(self, tile: Tile, number: Size) -> png.Piece {
+  @plan().piece(number, (y, edit rgb) => tile.draw(y, edit rgb))
+}
+
+pub fn Sheet.image(self, tile: Tile, take pieces: List<png.Piece>) -> png.Image {
+  @plan().image(pieces, "seed {@seed}, {@caption()}", (y, edit rgb) => tile.draw(y, edit rgb))
 }

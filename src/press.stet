@@ -1,0 +1,101 @@
+// Renders and saves sheets. Each core has a renderer, and a few more threads wait for the disk.
+//
+// Sheets get their names, and are reported, in order. If one can't be saved, no later one is.
+import cores
+import file_changes
+import io
+import tasks
+import ./exposure { Exposure }
+import ./png { Image }
+import ./rota { Rota }
+import ./sheets { Sheet }
+
+locked port Jobs = Rota {
+  next_job,
+  take_film,
+  add_tile,
+  add_piece,
+  add_image,
+  take_image,
+  is_turn_of,
+  end_turn,
+}
+
+const job_ready = tasks.Notify.new()
+const image_added = tasks.Notify.new()
+const turn_ended = tasks.Notify.new()
+
+const most_savers = 3
+const most_threads = 256
+
+// The sheets have to have tiles of one size. `films` are used before any new ones are made.
+pub fn print(designs: [Sheet], folder: Path, core_count: Size, take films: List<Exposure>) {
+  renderers = min(core_count, most_threads - most_savers)
+  savers = min(designs.size, most_savers)
+  _ = Stdout.flush()  // Other threads print next.
+  with Jobs = Rota.new(designs.size, renderers, films) {
+    cores.each(renderers + savers, thread => {
+      if thread < renderers {
+        render(designs)
+      } else {
+        save_some(designs, thread - renderers, folder)
+      }
+    })
+  }
+}
+
+fn render(designs: [Sheet]) {
+  var film: Exposure? = none
+  while take job_ready.wait_for_item(() => Jobs.next_job()) is :ok(job) {
+    match take job {
+      :plot(number) => {
+        sheet = designs[number]
+        var used = film.take() else Jobs.take_film() else sheets.blank_film(sheet.tile_side)
+        Jobs.add_tile(number, Frozen.of(sheet.tile(edit used)), sheet.plan().piece_count())
+        job_ready.wake_all()
+        film = used
+      }
+      :encode(number, tile, piece) => {
+        sheet = designs[number]
+        pieces = Jobs.add_piece(number, piece, sheet.piece(tile, piece)) else continue
+        Jobs.add_image(number, sheet.image(tile, pieces))
+        image_added.derive(number).wake_all()
+      }
+      :leave => return
+    }
+  }
+}
+
+// The savers take the sheets in rotation.
+fn save_some(designs: [Sheet], first: Size, folder: Path) {
+  for number in first..designs.size by most_savers {
+    :ok(image) =
+      take image_added.derive(number).wait_for_item(() => Jobs.take_image(number)) else return
+    name = designs[number].file_name()
+    save(image, number, "{folder}/{name}") catch e {
+      if e is io.Error(reason) and wait_for_turn(number) { fail reason }
+      return
+    }
+
+    Console.print("{name}: {designs[number].caption()}")
+    _ = Stdout.flush()
+    Jobs.end_turn()
+    turn_ended.wake_all()
+    job_ready.wake_all()
+  }
+}
+
+// An earlier sheet couldn't be saved.
+type Abandoned {}
+
+// Only the file's last step, which gives it its name, waits for its turn.
+fn save(image: Image, number: Size, path: Path) {
+  file_changes.save_by_writer(path, (edit file) => {
+    image.write(piece => file.add(piece))
+    file.sync()
+    if not wait_for_turn(number) { fail Abandoned {} }
+  })
+}
+
+// Returns false if the turn will never come, because another thread has failed.
+fn wait_for_turn(number: Size) -> Bool { turn_ended.wait_until(() => Jobs.is_turn_of(number)) }
