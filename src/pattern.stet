@@ -42,26 +42,56 @@ pub fn tile(motif: Motif, palette: Palette, side: png.Side) -> Tile {
 }
 
 // Fills in row y, with a byte each for red, green and blue.
-pub fn Tile.draw(self, y: Int, edit rgb: [u8]) {
+pub simd fn Tile.draw(self, y: Int, edit rgb: [u8]) {
   rgb.copy_from(@bare_row)
   @each_run(y, (x, pixels, is_reversed) => {
     edit out = rgb[3 * x..3 * (x + pixels.size)]
     if is_reversed {
-      put_pixels(edit out, pixels.size, i => pixels[pixels.size - 1 - i])
+      put_pixels(edit out, pixels, true)
     } else {
-      put_pixels(edit out, pixels.size, i => pixels[i])
+      put_pixels(edit out, pixels, false)
     }
   })
 
-  for patch in @patches[y] { put_pixels(edit rgb[3 * patch.x..], 1, _ => patch.pixel) }
+  for patch in @patches[y] { put_pixel(edit rgb, patch.x, patch.pixel) }
 }
 
-// Each store but the last spills a byte into the next pixel, which then replaces it.
-inline fn put_pixels(edit rgb: [u8], count: Size, pixel: fn(Int) -> u32) {
-  require count > 0, 3 * count <= rgb.size
+// A row of 16 pixels is stored as 16 words, and the next row replaces the four that aren't needed.
+inline fn put_pixels(edit rgb: [u8], pixels: [u32], is_reversed: Bool) {
+  require rgb.size == 3 * pixels.size
 
-  for i in 0..count - 1 { rgb.store_le32(3 * i, pixel(i)) }
-  rgb[3 * count - 3..3 * count].copy_from(pixel(count - 1).le_bytes()[..3])
+  count = pixels.size
+  var done: Size = 0
+  while 3 * done + 64 <= rgb.size {
+    from = if is_reversed {
+      pixels[count - done - 16..count - done]
+    } else {
+      pixels[done..done + 16]
+    }
+
+    var row = [u32(0); 16], words = [u32(0); 16]
+    for k in 0..16 {
+      row[k] = from[if is_reversed { 15 - k } else { k }]
+    }
+
+    // Three words hold four pixels.
+    for k in 0..16 {
+      (first, shift) = (min(k / 3 * 4 + k % 3, 14), k % 3 * 8)
+      words[k] = (row[first] >> shift) | (row[first + 1] <<% (24 - shift))
+    }
+
+    edit out = rgb[3 * done..3 * done + 64]
+    for k in 0..16 { out.store_le32(4 * k, words[k]) }
+    done += 16
+  }
+
+  for i in done..count {
+    put_pixel(edit rgb, i, pixels[if is_reversed { count - 1 - i } else { i }])
+  }
+}
+
+inline fn put_pixel(edit rgb: [u8], x: Size, pixel: u32) {
+  rgb[3 * x..3 * x + 3].copy_from(pixel.le_bytes()[..3])
 }
 
 fn Tile.stamp(self, place: Placement) -> read Stamp {
