@@ -5,6 +5,7 @@ import io
 import parallel
 import ./looks
 import ./press
+import ./quadratic { Code }
 import ./search
 import ./sheets { Paper }
 import ./winners
@@ -35,11 +36,10 @@ fn run(options: Options) {
   seed = options.seed else u64(Random.below(1_000_000_000))
   Console.print("seed {seed}")
 
-  findings = search.run(seed, options.candidates, options.check)
-  Console.print("screened {options.candidates}: {findings.summary()}")
+  ranked = search_and_rank(seed, options)
 
   // The rehearsals leave most cores idle, so those get the films ready.
-  (ranked, core_count) = (looks.rank(findings.chaotic), cores.count())
+  core_count = cores.count()
   film_count = min(min(options.sheets, ranked.size), core_count)
   (chosen, films) = parallel.both_complete(
     () => winners.choose(ranked, options.sheets, points_per_sheet),
@@ -48,6 +48,13 @@ fn run(options: Options) {
 
   press.print(sheets.design(seed, chosen, options.paper), folder, core_count, films)
   if chosen.size < options.sheets { fail TooFewWinners { found: chosen.size } }
+}
+
+// A long search's findings are large, and are freed when this returns.
+fn search_and_rank(seed: u64, options: Options) -> List<Code> {
+  findings = search.run(seed, options.candidates, options.check)
+  Console.print("screened {options.candidates}: {findings.summary()}")
+  looks.rank(findings.chaotic)
 }
 
 fn main() -> u8 {

@@ -12,6 +12,7 @@ import ./sheets { Sheet }
 
 locked port Jobs = Rota {
   next_job,
+  has_begun_every_plot,
   take_film,
   add_tile,
   add_piece,
@@ -56,6 +57,7 @@ fn render(designs: [Sheet]) {
         film = used
       }
       :encode(number, tile, piece) => {
+        if Jobs.has_begun_every_plot() { film = none }
         sheet = designs[number]
         pieces = Jobs.add_piece(number, piece, sheet.piece(tile, piece)) else continue
         Jobs.add_image(number, sheet.image(tile, pieces))
@@ -88,10 +90,12 @@ fn save_some(designs: [Sheet], first: Size, folder: Path) {
 // An earlier sheet couldn't be saved.
 type Abandoned {}
 
-// Only the file's last step, which gives it its name, waits for its turn.
-fn save(image: Image, number: Size, path: Path) {
+// Only the file's last step, which gives it its name, waits for its turn. The image is freed before
+// the sync, which can take a while.
+fn save(take image: Image, number: Size, path: Path) {
+  var unwritten: Image? = image
   file_changes.save_by_writer(path, (edit file) => {
-    image.write(piece => file.add(piece))
+    if unwritten.take() is some(whole) { whole.write(piece => file.add(piece)) }
     file.sync()
     if not wait_for_turn(number) { fail Abandoned {} }
   })

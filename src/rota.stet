@@ -47,6 +47,8 @@ pub fn Rota.next_job(edit self) -> Job? {
   :plot(@plotted - 1)
 }
 
+pub fn Rota.has_begun_every_plot(self) -> Bool { @plotted == @sheets }
+
 pub fn Rota.take_film(edit self) -> Exposure? { @films.pop() }
 
 pub fn Rota.add_tile(edit self, sheet: Size, take tile: Frozen<Tile>, piece_count: Size) {
