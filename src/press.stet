@@ -31,6 +31,8 @@ const most_threads = 256
 
 // The sheets have to have tiles of one size. `films` are used before any new ones are made.
 pub fn print(designs: [Sheet], folder: Path, core_count: Size, take films: List<Exposure>) {
+  if designs.is_empty() { return }
+
   renderers = min(core_count, most_threads - most_savers)
   savers = min(designs.size, most_savers)
   _ = Stdout.flush()  // Other threads print next.
