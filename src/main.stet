@@ -64,6 +64,7 @@ fn main() -> u8 {
       TooFewWinners(few) =>
         io.report(1, "giftwrap: only made {few.found} of {options.sheets}; try more --candidates")
       io.Error(reason) => io.report(3, "giftwrap: {reason}")
+      press.ReaderLeft(_) => 141  // Any command that's stopped by a closed pipe gives this.
       search.Disagreement(about) =>
         io.report(4, "giftwrap: a bug: the two screens disagree about {about.code.letters()}")
     }

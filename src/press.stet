@@ -81,11 +81,22 @@ fn save_some(designs: [Sheet], first: Size, folder: Path) {
       return
     }
 
-    Console.print("{name}: {designs[number].caption()}")
-    _ = Stdout.flush()
+    report("{name}: {designs[number].caption()}")
     Jobs.end_turn()
     turn_ended.wake_all()
     job_ready.wake_all()
+  }
+}
+
+// Standard output is a pipe that its reader has closed.
+pub type ReaderLeft {}
+
+// A print to a closed pipe would end the program at once, and leave the other savers' files behind.
+fn report(line: Str) {
+  io.write_stdout("{line}\n") catch e {
+    if e.reason is :closed { fail ReaderLeft {} }
+    Console.print(line)  // If this is lost too, the program says so as it ends.
+    _ = Stdout.flush()
   }
 }
 

@@ -31,7 +31,13 @@ fn report_of(designs: [Sheet]) -> Text {
 // Its arguments are the numbers of sheets and of cores.
 fn print_small_sheets() -> u8 {
   [count, core_count] = Env.args().map(word => word.to_int() else 0) else return 2
-  print(small_sheets(count), ".", core_count, []) catch e { return io.report(3, "{e}") }
+  print(small_sheets(count), ".", core_count, []) catch e {
+    return match e {
+      io.Error(reason) => io.report(3, "{reason}")
+      ReaderLeft(_) => 141
+    }
+  }
+
   0
 }
 

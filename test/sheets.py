@@ -78,3 +78,12 @@ for paper in PAPER_MM:
 
 # A search that comes up short saves what it has.
 assert len(run("short", "--seed", "1", "--candidates", "1000", "-n", "50", exit_code=1)[1]) == 10
+
+# If the reader of the report goes away, the run stops quietly, and leaves no unfinished file.
+with subprocess.Popen([os.environ["PROGRAM"], "--out", "cut", "--seed", "1", "-n", "100"],
+                      stdout=subprocess.PIPE, stderr=subprocess.PIPE) as cut:
+    for _ in range(3):
+        cut.stdout.readline()
+    cut.stdout.close()
+    assert (cut.stderr.read(), cut.wait()) == (b"", 141)
+assert all(name.startswith("wrap-1-") for name in os.listdir("cut")), os.listdir("cut")
