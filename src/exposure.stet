@@ -38,8 +38,6 @@ pub inline fn Exposure.row(self, first: Size, end: Size) -> Row {
   Row { counts, travels }
 }
 
-pub fn Exposure.cells(self) -> List<Hits> { List.filled_by(@side * @side, cell => @hits(cell)) }
-
 // A batch is retraced in one go, and its points are then added a group at a time.
 const batch_size = width * stretch_steps
 const group_size = 16

@@ -1,3 +1,4 @@
+import ./plain_pattern
 import ./samples
 import ./trial
 import ./winners
@@ -39,7 +40,7 @@ fn expect_plain_sums(points: Size, side: Side, angle: F64, zoom: F64) {
   var film = Exposure.new(side)
   film.sums.fill(7.0)  // The last sheet's sums mustn't show through.
   film.expose(route, frame)
-  expect film.cells() == plain_cells(route, frame, side)
+  expect plain_pattern.hits_of(film) == plain_cells(route, frame, side)
 }
 
 test "the sums are the plain ones to the last bit, wherever the route ends" {

@@ -13,7 +13,7 @@ fn inks(film: Exposure) -> List<Ink> {
 }
 
 test "every point lands on the square, at any angle" {
-  total = lace(each(0.0, 0.8, 2.0)).cells().sum(cell => F64(cell.count))
+  total = plain_pattern.hits_of(lace(each(0.0, 0.8, 2.0))).sum(cell => F64(cell.count))
   expect (total - 50_000.0).abs() < 5.0
 }
 
@@ -35,7 +35,7 @@ test "cells that are all alike get the middle shade" {
 
 test "the inks are the plain ones to the last bit, at full size and shrunk" {
   film = lace(0.0)
-  (motif, plain) = (Motif.of(film), plain_pattern.develop(film.cells()))
+  (motif, plain) = (Motif.of(film), plain_pattern.develop(plain_pattern.hits_of(film)))
   expect inks(film) == plain
   expect List.filled_by(33 * 33, cell => motif.shrunk_ink(cell % 33, cell / 33))
     == plain_pattern.shrunk(plain_pattern.Motif { side: 100, cells: plain }, 3).cells

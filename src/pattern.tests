@@ -10,7 +10,11 @@ fn expect_plain_tile(film: Exposure, palette: Palette, side: png.Side) {
   var rgb = List.filled(side * side * 3, u8(7))
   for y in 0..side { made.draw(y, edit rgb.chunk(y, side * 3)) }
 
-  plain = plain_pattern.Motif { side: film.side, cells: plain_pattern.develop(film.cells()) }
+  plain = plain_pattern.Motif {
+    side: film.side,
+    cells: plain_pattern.develop(plain_pattern.hits_of(film)),
+  }
+
   expect rgb == plain_pattern.tile(plain, palette, side)
 }
 

@@ -1,11 +1,15 @@
 // The plain way to make a tile, which works out every cell's ink exactly and stamps each copy in
 // turn. The fast way has to give the same bytes.
-import ./exposure { Hits, Side }
+import ./exposure { Exposure, Hits, Side }
 import ./motif { Ink }
 import ./palettes { Color, Palette }
 import ./png
 
 pub data Motif { side: Side, cells: List<Ink> } where cells.size == side * side
+
+pub fn hits_of(film: Exposure) -> List<Hits> {
+  List.filled_by(film.side * film.side, cell => film.hits(cell))
+}
 
 // Busier cells get more ink, and cells that are reached by longer steps get a higher shade. Both
 // are measured against this motif's own cells, since attractors differ widely.

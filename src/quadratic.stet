@@ -33,8 +33,6 @@ pub type Number = Int where 0 <= it < code_count
 // Every code is equally likely.
 pub inline fn draw_number(edit rng: random.Rng) -> Number { rng.below(code_count) }
 
-pub fn Code.draw(edit rng: random.Rng) -> Code { Code.numbered(draw_number(edit rng)) }
-
 pub fn Code.numbered(number: Number) -> Code {
   var rest = u64(number), digits: [Digit; 12] = [0; 12]
   for i in 0..12 {

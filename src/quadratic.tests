@@ -14,7 +14,9 @@ test "letters stand for tenths, from A to Y" {
 test "every letter is drawn about equally often in every position" {
   var rng = random.new(1), counts = [[0; 25]; 12]
   for _ in 0..10_000 {
-    for position, digit in Code.draw(edit rng).digits { counts[position][Int(digit)] += 1 }
+    for position, digit in samples.random_code(edit rng).digits {
+      counts[position][Int(digit)] += 1
+    }
   }
 
   expect counts.all(row => row.all(count => 300 < count < 500))

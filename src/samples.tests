@@ -1,4 +1,5 @@
 // Maps whose behavior is known from the literature, or can be worked out by hand.
+import random
 import ./quadratic { Code, Digit, Quadratic }
 
 pub fn code(letters: Str) -> Code {
@@ -6,6 +7,8 @@ pub fn code(letters: Str) -> Code {
   for i in 0..12 { digits[i] = letters[i] - 'A' }
   Code { digits }
 }
+
+pub fn random_code(edit rng: random.Rng) -> Code { Code.numbered(quadratic.draw_number(edit rng)) }
 
 // x' = 1 - a x² + y and y' = 0.3 x. It's chaotic when a is 1.4.
 pub fn henon(a: F64) -> Quadratic {

@@ -48,7 +48,7 @@ fn exponent_by_derivative(map: Quadratic) -> F64 {
 test "the companion agrees with calculus on random maps" {
   var rng = random.new(7), chaotic = 0
   for _ in 0..5000 {
-    map = Code.draw(edit rng).map()
+    map = samples.random_code(edit rng).map()
     match judge(map) {
       :chaotic(exponent) => {
         chaotic += 1

@@ -64,6 +64,12 @@ assert run("again", "--seed", "1", preexec_fn=pin) == (printed, sheets)
 digest = hashlib.sha256(b"".join(sheets[name] for name in sorted(sheets))).hexdigest()
 assert digest == "8ad681c12869dd646e06b5f7b43655ff0d93fa2c004d6ea3297f725a8e91c14a", digest
 
+# This digest is from the program as it was before it was tuned. The run uses every palette, and has
+# enough pixels to show a color whose estimate was wrongly trusted.
+many = run("many", "--seed", "11", "--candidates", "300000", "-n", "10", "--paper", "a3")[1]
+digest = hashlib.sha256(b"".join(many[name] for name in sorted(many))).hexdigest()
+assert digest == "d20439f8522e4ac42074e6f34c05cf92fc5d861ccdc1ae544a6d01a5bdfe8b74", digest
+
 # Asking for more sheets keeps those, and another seed shares no map with them.
 assert run("more", "--seed", "1", "-n", "8")[1].items() > sheets.items()
 assert not any(code in printed for code in re.findall(r"map (\w{12}),", run("other", "-s", "2")[0]))
