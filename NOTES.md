@@ -25,5 +25,7 @@
 - The pattern repeats every four inches, and is cut off at the paper's edges.
 - No palette is used twice until all ten have been.
 - If too few maps are fit to print, the sheets for those that are still get saved.
+- Sheets are saved and reported in the order of their rank. If one can't be saved, no later one is.
+- If the report's reader goes away, as with `| head`, the run stops quietly with exit code 141.
 - The output folder is made if it's missing. A file of the same name, which means the same seed, map
   and paper, is replaced.

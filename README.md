@@ -2,7 +2,7 @@
 
 `giftwrap` finds a fresh strange attractor for each sheet of wrapping paper. It screens 100,000
 random quadratic maps for chaos, picks the laciest, plots four million points of each, and saves
-them as repeating patterns in 300 dpi PNG files. A run takes under a second on four cores.
+them as repeating patterns in 300 dpi PNG files. A run takes about 80 ms and 45 MB on four cores.
 
     stet build -o tmp/giftwrap
     tmp/giftwrap --out tmp/paper                        # six new A4 sheets
@@ -25,10 +25,27 @@ the twelve coefficients, from A for -1.2 to Y for 1.2, as in J. C. Sprott's *Str
 1. **The trial** (src/trial.stet) lets an orbit settle for 1,024 steps. Then it follows it beside a
    close companion for 3,072 more, to estimate the largest Lyapunov exponent.
 2. **The screen** (src/screen.stet) runs that trial on 16 maps at once, in vector lanes. On one core,
-   100,000 maps take about 22 ms with AVX-512 and 33 ms with AVX2, against 160 ms one at a time.
+   100,000 maps take about 14 ms with AVX-512 and 28 ms with AVX2, against 160 ms one at a time.
 3. **The winners** (src/looks.stet, src/winners.stet) are the chaotic maps whose sketches have the
-   most detail, leaving out any that would fly apart or settle down while being plotted.
-4. **A sheet** (src/sheets.stet) repeats the plot in two sizes, in one of ten palettes.
+   most detail, leaving out any that would fly apart or settle down while being plotted. To
+   find those, eight orbits at a time are followed to their ends, and leave waypoints
+   (src/routes.stet).
+4. **A plot** (src/exposure.stet) retraces eight stretches of one orbit at once, from its waypoints.
+5. **A sheet** (src/sheets.stet) repeats the plot in two sizes, in one of ten palettes. Colors are
+   estimated in single precision, and worked out exactly where that might change a byte
+   (src/stamps.stet). Only one tile's height of the page is compressed (src/png.stet).
+6. **The press** (src/press.stet) renders on every core while earlier sheets are being saved.
+
+## Speed
+These are for four cores with AVX-512, and include syncing each sheet to the disk.
+
+| Run | Time | Memory |
+|-|-|-|
+| 100,000 candidates and six A4 sheets | 0.08 s | 45 MB |
+| 3,000,000 candidates and 24 A3 sheets | 0.43 s | 68 MB |
+
+With AVX2 alone they take about 0.11 s and 0.7 s. Nearly a quarter of an ordinary run is spent
+following the winners' orbits, which more cores can't shorten, since each step needs the last.
 
 ## What's proved, and what isn't
 Proved:
@@ -42,5 +59,8 @@ Only tested:
   runaways. `--check` compares the two on every candidate of your own run.
 - The estimate really is the Lyapunov exponent. It's compared with known values, and with one from
   the map's derivative. Telling points from loops is also only tested.
+- Ranking, plotting, coloring and compressing give exactly what their plain versions in the tests
+  do. For colors, that rests on a bound on the rounding errors, which was worked out by hand.
 - The same seed gives the same bytes, on one core or several.
 - A sheet shows its own winner, isn't nearly bare, and is a valid PNG of its paper's size.
+- Sheets are saved and reported in order, and a failure never leaves part of one.
