@@ -1,5 +1,6 @@
 // Many maps side by side, one in each of a row's `n` lanes.
 import ./quadratic { Number, Point, Quadratic }
+import ./trial { is_bounded, position, stays_bounded }
 
 pub data Points<n> { x: [F64; n], y: [F64; n] }
 pub data Maps<n> { a: [[F64; n]; 12] }
@@ -13,7 +14,31 @@ pub inline fn Points.set<n>(edit self, lane: Int, p: Point) { (@x[lane], @y[lane
 // Every lane holds the map that takes everything to the origin.
 pub inline fn Maps.blank<n>() -> Maps<n> { Maps { a: [[0.0; n]; 12] } }
 
+// The map in lane k.
+pub spec fn Maps.lane<n>(self, k: Int) -> Quadratic {
+  require 0 <= k < n
+
+  Quadratic {
+    a: [
+      @a[0][k],
+      @a[1][k],
+      @a[2][k],
+      @a[3][k],
+      @a[4][k],
+      @a[5][k],
+      @a[6][k],
+      @a[7][k],
+      @a[8][k],
+      @a[9][k],
+      @a[10][k],
+      @a[11][k],
+    ],
+  }
+}
+
 pub inline fn Maps.get<n>(self, lane: Int) -> Quadratic {
+  claim identical(result, @lane(lane))
+
   var a = [0.0; 12]
   for i in 0..12 { a[i] = @a[i][lane] }
   Quadratic { a }
@@ -45,14 +70,22 @@ pub inline fn Maps.numbered<n>(numbers: [Number; n]) -> Maps<n> {
 }
 
 pub inline fn Maps.set<n>(edit self, lane: Int, map: Quadratic) {
+  claim every k in 0..n {
+    identical(@lane(k), if k == lane { map } else { (old self).lane(k) })
+  }
+
   for i in 0..12 { @a[i][lane] = map.a[i] }
 }
 
-// Takes one step in every lane. It has to round exactly as `Quadratic.next` does.
+// Takes one step in every lane, and rounds exactly as `Quadratic.next` does.
 //
 // A step waits for three multiply-adds from the last y, but only two from the last x. So the work
 // for y comes first, which is a tenth faster when there's only one vector of maps.
 pub inline fn Maps.advance<n>(self, edit xs: [F64; n], edit ys: [F64; n]) {
+  claim every k in 0..n {
+    identical(Point { x: xs[k], y: ys[k] }, @lane(k).next(Point { x: (old xs)[k], y: (old ys)[k] }))
+  }
+
   for k in 0..n {
     (x, y) = (xs[k], ys[k])
     (y_linear, y_tail) = (@a[9][k].mul_add(y, @a[7][k]), @a[11][k].mul_add(y, @a[10][k]))
@@ -64,12 +97,59 @@ pub inline fn Maps.advance<n>(self, edit xs: [F64; n], edit ys: [F64; n]) {
   }
 }
 
-// Keeps the largest coordinate that each lane has had. It passes over a NaN, but an orbit that has
-// had one keeps it, so callers test where the orbit ends too.
-pub inline fn note_reach<n>(edit reach: [F64; n], x: [F64; n], y: [F64; n]) {
+// A lane's flag has all its bits set or none, as a vector comparison's result does.
+pub const flag_set = u64.max_value()
+
+// Clears the flag of each lane whose point is out of bounds.
+pub inline fn note_escapes<n>(edit inside: [u64; n], x: [F64; n], y: [F64; n]) {
+  claim every k in 0..n {
+    (inside[k] != 0) == ((old inside)[k] != 0 and is_bounded(Point { x: x[k], y: y[k] }))
+  }
+
   for k in 0..n {
-    reach[k] = if x[k].abs() > reach[k] { x[k].abs() } else { reach[k] }
-    reach[k] = if y[k].abs() > reach[k] { y[k].abs() } else { reach[k] }
+    inside[k] &= if (x[k].abs() <= trial.bound) & (y[k].abs() <= trial.bound) {
+      flag_set
+    } else {
+      0
+    }
+  }
+}
+
+// Whether each lane's point is where its own map leads in `steps` steps.
+pub spec fn Maps.lead_to<n>(self, x: [F64; n], y: [F64; n], steps: Int) -> Bool {
+  every k in 0..n {
+    identical(Point { x: x[k], y: y[k] }, position(@lane(k), steps))
+  }
+}
+
+// Whether `inside` says which orbits have stayed bounded up to step `to`, of those that had at
+// `from`.
+pub spec fn Maps.are_flagged<n>(self, inside: [u64; n], from: Int, to: Int) -> Bool {
+  every k in 0..n {
+    stays_bounded(@lane(k), to) == (stays_bounded(@lane(k), from) and inside[k] != 0)
+  }
+}
+
+// Takes every orbit on from step `steps`, and notes any that leaves the bounds. The flags were all
+// set at step `from`.
+pub inline fn Maps.advance_watched<n>(
+  self,
+  edit x: [F64; n],
+  edit y: [F64; n],
+  edit inside: [u64; n],
+  from: ProofOnly<Int>,
+  steps: ProofOnly<Int>,
+) {
+  proved require steps >= 0 and @lead_to(x, y, steps) and @are_flagged(inside, from, steps)
+  claim @lead_to(x, y, steps + 1) and @are_flagged(inside, from, steps + 1)
+
+  @advance(edit x, edit y)
+  note_escapes(edit inside, x, y)
+  prove every k in 0..n {
+    identical(Point { x: x[k], y: y[k] }, position(@lane(k), steps + 1))
+      and stays_bounded(@lane(k), steps + 1) == (stays_bounded(@lane(k), from) and inside[k] != 0)
+  } by {
+    trial.one_more_step(@lane(k), steps)
   }
 }
 

@@ -5,7 +5,7 @@
 // stretches of one orbit can be retraced side by side.
 import ./lanes { Maps, Points }
 import ./quadratic { Point, Quadratic }
-import ./trial
+import ./trial { position, stays_bounded, total_steps }
 
 pub const width = 8
 
@@ -13,40 +13,91 @@ pub const width = 8
 // cache.
 pub const stretch_steps = 1032
 
-// `waypoints[i]` is where the orbit is after `i` stretches. The last stretch may be short.
+// The `points` steps that follow a map's trial. The last stretch may be short.
 pub type Route { pub readonly map: Quadratic, pub readonly points: Size, waypoints: List<Point> }
+  // The orbit stays bounded from its first step to the route's last.
+  claim stays_bounded(@map, 4096 + @points)
+  claim @waypoints.size == @points.ceil_div(stretch_steps) and are_waypoints(@waypoints, @map)
+
+// Whether each of these is where one of the route's stretches begins.
+spec fn are_waypoints(waypoints: [Point], map: Quadratic) -> Bool {
+  every i in 0..waypoints.size {
+    identical(waypoints[i], position(map, 4096 + i * stretch_steps))
+  }
+}
 
 // Follows up to `width` maps for `points` steps each. A map that leaves the bounds gets none.
 pub simd fn follow(maps: [Quadratic], points: Size) -> List<Route?> {
   require maps.size <= width
+  claim result.size == maps.size
+  claim every i in 0..maps.size { is_outcome(result[i], maps[i], points) }
 
-  var row = Maps<width>.blank(), routes = List<Route>()
+  var row = Maps<width>.blank(), trails = List.filled(maps.size, List<Point>())
   for lane, map in maps {
+    invariant trails.size == maps.size and every k in 0..maps.size { trails[k].size == 0 }
+    invariant every k in 0..lane { identical(row.lane(k), maps[k]) }
+
     row.set(lane, map)
-    routes.push(Route { map, points, waypoints: [] })
-    routes[lane].waypoints.reserve(points.ceil_div(stretch_steps))
+    trails[lane].reserve(points.ceil_div(stretch_steps))
   }
 
-  var x = [trial.start.x; width], y = [trial.start.y; width], reach = [0.0; width]
-  for _ in 0..trial.total_steps { row.advance(edit x, edit y) }
+  var x = [trial.start.x; width], y = [trial.start.y; width], inside = [lanes.flag_set; width]
+  for step in 0..total_steps {
+    invariant row.lead_to(x, y, step) and row.are_flagged(inside, 0, step)
 
-  for done in 0..points by stretch_steps {
-    here = Points { x, y }
-    for lane, edit route in routes { route.waypoints.push(here.get(lane)) }
-    for _ in 0..min(stretch_steps, points - done) {
-      row.advance(edit x, edit y)
-      lanes.note_reach(edit reach, x, y)
+    row.advance_watched(edit x, edit y, edit inside, proof_only(0), proof_only(step))
+  }
+
+  for stretch in 0..points.ceil_div(stretch_steps) {
+    invariant row.lead_to(x, y, total_steps + min(stretch * stretch_steps, points))
+    invariant row.are_flagged(inside, 0, total_steps + min(stretch * stretch_steps, points))
+    invariant trails.size == maps.size
+    invariant every k in 0..maps.size {
+      trails[k].size == stretch and are_waypoints(trails[k], maps[k])
+    }
+
+    done = stretch * stretch_steps
+    note_waypoints(edit trails, Points { x, y })
+    for step in 0..min(stretch_steps, points - done) {
+      invariant row.lead_to(x, y, total_steps + done + step)
+      invariant row.are_flagged(inside, 0, total_steps + done + step)
+
+      row.advance_watched(
+        edit x,
+        edit y,
+        edit inside,
+        proof_only(0),
+        proof_only(total_steps + done + step),
+      )
     }
   }
 
-  (end, farthest) = (Points { x, y }, reach)
-  var bounded = List<Route?>()
-  for lane, route in take routes {
-    has_left = farthest[lane] > trial.bound or (points > 0 and not trial.is_bounded(end.get(lane)))
-    bounded.push(if has_left { none } else { route })
+  stayed = copy inside
+  var routes = List<Route?>()
+  for lane, map in maps {
+    invariant routes.size == lane and every i in 0..lane { is_outcome(routes[i], maps[i], points) }
+
+    routes.push(
+      if stayed[lane] != 0 { Route { map, points, waypoints: trails[lane] } } else { none }
+    )
   }
 
-  bounded
+  routes
+}
+
+// A map gets its own route, unless it really does leave the bounds.
+pub spec fn is_outcome(outcome: Route?, map: Quadratic, points: Size) -> Bool {
+  match outcome {
+    some(route) => identical(route.map, map) and route.points == points
+    none => not stays_bounded(map, 4096 + points)
+  }
+}
+
+inline fn note_waypoints(edit trails: [List<Point>], here: Points<width>) {
+  require trails.size <= width
+  claim every k in 0..trails.size { identical(trails[k], (old trails)[k] + [here.get(k)]) }
+
+  for lane, edit trail in trails { trail.push(here.get(lane)) }
 }
 
 // The route's map, in every lane.

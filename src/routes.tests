@@ -35,3 +35,10 @@ test "a runaway has no route from the step when it leaves, and doesn't disturb t
 test "a brief runaway or a NaN has no route" {
   expect follow([samples.flip(1001.0), samples.logistic(F64.nan())], 10).all(route => route is none)
 }
+
+test "a map that leaves the bounds during its trial has no route, even if it comes back" {
+  // x' = 40,000 y and y' = 0, so the orbit leaps out once and then stays at the origin.
+  returning = Quadratic { a: [0.0, 0.0, 0.0, 0.0, 40_000.0, 0.0, 0.0, 0.0, 0.0, 0.0, 0.0, 0.0] }
+  expect trial.end_of(returning) == Point { x: 0.0, y: 0.0 }
+  expect follow([returning], each(0, 10))[0] is none
+}

@@ -4,9 +4,9 @@
 // last of the rest take their places, so that the vectors stay full. Within a stage a runaway just
 // overflows in its own lane, since no operation mixes lanes.
 import masks
-import ./lanes { Maps, Points, note_reach }
+import ./lanes { Maps, Points, note_escapes }
 import ./quadratic { Point }
-import ./trial { Verdict, bound, companion_gap, leg_steps, repeat_distance }
+import ./trial { Verdict, companion_gap, leg_steps, repeat_distance }
 
 // One vector's step has to wait for its last, so a row is several vectors wide.
 pub const width = 16
@@ -138,17 +138,17 @@ inline fn Pool.move(edit self, row: Int, lane: masks.Lane16, to_row: Int, to_lan
 
 simd fn Block.settle(edit self, maps: Maps<width>, legs: Int) {
   var x = copy @orbits.x, y = copy @orbits.y
-  var reach = [0.0; width], nearest = [F64.infinity(); width]
+  var inside = [lanes.flag_set; width], nearest = [F64.infinity(); width]
   for _ in 0..legs {
     for _ in 0..leg_steps {
       maps.advance(edit x, edit y)
-      note_reach(edit reach, x, y)
+      note_escapes(edit inside, x, y)
     }
 
     note_nearest(edit nearest, x, y, @orbits)
   }
 
-  @end_stage(x, y, reach, nearest)
+  @end_stage(x, y, inside, nearest)
 }
 
 fn Block.add_companions(edit self) {
@@ -158,13 +158,13 @@ fn Block.add_companions(edit self) {
 
 simd fn Block.measure(edit self, maps: Maps<width>) {
   var x = copy @orbits.x, y = copy @orbits.y
-  var reach = [0.0; width], nearest = [F64.infinity(); width]
+  var inside = [lanes.flag_set; width], nearest = [F64.infinity(); width]
   var companion_x = @companions.x, companion_y = @companions.y, stretch = [1.0; width]
   for _ in 0..trial.measuring_legs {
     for _ in 0..leg_steps {
       maps.advance(edit x, edit y)
       maps.advance(edit companion_x, edit companion_y)
-      note_reach(edit reach, x, y)
+      note_escapes(edit inside, x, y)
     }
 
     note_nearest(edit nearest, x, y, @orbits)
@@ -179,7 +179,7 @@ simd fn Block.measure(edit self, maps: Maps<width>) {
   }
 
   for k in 0..width { @growth[k] += stretch[k].ln() }
-  @end_stage(x, y, reach, nearest)
+  @end_stage(x, y, inside, nearest)
   @companions = Points { x: companion_x, y: companion_y }
 }
 
@@ -190,12 +190,10 @@ inline fn note_nearest(edit nearest: Row, x: Row, y: Row, anchors: Points<width>
   }
 }
 
-inline fn Block.end_stage(edit self, x: Row, y: Row, reach: Row, nearest: Row) {
+inline fn Block.end_stage(edit self, x: Row, y: Row, inside: [u64; width], nearest: Row) {
   for k in 0..width { (@orbits.x[k], @orbits.y[k]) = (x[k], y[k]) }
 
-  // `reach` passes over a NaN, but an orbit that has had one keeps it.
-  bounded =
-    masks.bitmask_x16(k => (reach[k] <= bound) & (x[k].abs() <= bound) & (y[k].abs() <= bound))
+  bounded = masks.bitmask_x16(k => inside[k] != 0)
   repeated = masks.bitmask_x16(k => nearest[k] < repeat_distance)
   (@repeated, @staying) = (bounded & repeated, bounded & ~repeated)
 }

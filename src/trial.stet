@@ -47,6 +47,14 @@ pub spec fn stays_bounded(map: Quadratic, steps: Int) -> Bool {
   }
 }
 
+// What one more step does.
+pub proof fn one_more_step(map: Quadratic, steps: Int) {
+  require steps >= 0
+  claim identical(position(map, steps + 1), map.next(position(map, steps)))
+  claim stays_bounded(map, steps + 1)
+    == (stays_bounded(map, steps) and is_bounded(position(map, steps + 1)))
+}
+
 // Whether `orbit` is where `map` leads in `steps` steps, and has stayed bounded on the way.
 spec fn has_reached(orbit: Orbit, map: Quadratic, steps: Int) -> Bool {
   identical(orbit.map, map)
