@@ -100,8 +100,28 @@ inline fn note_waypoints(edit trails: [List<Point>], here: Points<width>) {
   for lane, edit trail in trails { trail.push(here.get(lane)) }
 }
 
+// Where the orbit is after `steps` of the route's steps.
+pub spec fn Route.after(self, steps: Int) -> Point { position(@map, 4096 + steps) }
+
+// Whether each lane has gone `steps` steps into its stretch, counting from stretch `first`.
+pub spec fn Route.is_retraced(
+  self,
+  x: [F64; width],
+  y: [F64; width],
+  first: Int,
+  steps: Int,
+) -> Bool {
+  every k in 0..width {
+    if (first + k) * stretch_steps < @points {
+      identical(Point { x: x[k], y: y[k] }, @after((first + k) * stretch_steps + steps))
+    }
+  }
+}
+
 // The route's map, in every lane.
 pub inline fn Route.maps(self) -> Maps<width> {
+  claim every k in 0..width { identical(result.lane(k), @map) }
+
   var maps = Maps<width>.blank()
   for i in 0..12 { maps.a[i] = [@map.a[i]; width] }
   maps
@@ -109,6 +129,8 @@ pub inline fn Route.maps(self) -> Maps<width> {
 
 // Where `width` stretches begin, from number `first` on. Any past the end repeat the last one.
 pub fn Route.starts(self, first: Size) -> Points<width> {
+  claim @is_retraced(result.x, result.y, first, 0)
+
   var starts = Points<width>.all(trial.start)
   for lane in 0..width {
     starts.set(lane, @waypoints[min(first + lane, @waypoints.size - 1)])
@@ -119,15 +141,36 @@ pub fn Route.starts(self, first: Size) -> Points<width> {
 
 // The route's last `count` points, or all of them if there are fewer.
 pub simd fn Route.closing(self, count: Size) -> List<Point> {
+  claim result.size == min(count, @points)
+  claim every i in 0..result.size { identical(result[i], @after(@points - result.size + i + 1)) }
+
   (maps, skipped) = (@maps(), max(@points - count, 0))
   var cloud = List.filled(@points - skipped, trial.start)
   for first in skipped / stretch_steps..@waypoints.size by width {
+    invariant cloud.size == @points - skipped
+    invariant every i in 0..cloud.size {
+      if skipped + i < first * stretch_steps { identical(cloud[i], @after(skipped + i + 1)) }
+    }
+
     starts = @starts(first)
     var x = starts.x, y = starts.y
     for step in 0..stretch_steps {
+      invariant cloud.size == @points - skipped and @is_retraced(x, y, first, step)
+      invariant every i in 0..cloud.size {
+        if is_done(skipped + i, first, step, 0) { identical(cloud[i], @after(skipped + i + 1)) }
+      }
+
       maps.advance(edit x, edit y)
+      prove @is_retraced(x, y, first, step + 1)
       here = Points { x, y }
       for lane in 0..width {
+        invariant cloud.size == @points - skipped
+        invariant every i in 0..cloud.size {
+          if is_done(skipped + i, first, step, lane) {
+            identical(cloud[i], @after(skipped + i + 1))
+          }
+        }
+
         at = (first + lane) * stretch_steps + step - skipped
         if 0 <= at < cloud.size { cloud[at] = here.get(lane) }
       }
@@ -135,4 +178,13 @@ pub simd fn Route.closing(self, count: Size) -> List<Point> {
   }
 
   cloud
+}
+
+// Whether a point has been retraced, once the stretches from `first` have all taken `steps` steps
+// and `ahead` of them have taken one more.
+spec fn is_done(point: Int, first: Int, steps: Int, ahead: Int) -> Bool {
+  (stretch, step) = (point / stretch_steps, point % stretch_steps)
+  stretch < first
+    or (stretch < first + width and step < steps)
+    or (stretch < first + ahead and step == steps)
 }

@@ -15,6 +15,10 @@ pub type Winner {
 }
   claim trial.judge(@code.map()) is :chaotic(exponent) and identical(exponent, @exponent)
   claim trial.stays_bounded(@code.map(), 4096) and @exponent > 0.0
+  // What gets plotted is this map's own orbit, which stays bounded up to its last point.
+  claim identical(@route.map, @code.map()) and trial.stays_bounded(@route.map, 4096 + @route.points)
+  // It hasn't settled down by then, since its closing points still fill the frame.
+  claim looks.detail_of(@frame, @route.closing(65_536)) is not none
 
 const closing_points = 1 << 16
 
@@ -24,6 +28,8 @@ pub fn choose(ranked: [Code], count: Int, points: Size) -> List<Winner> {
   claim every i in 0..result.size {
     every j in 0..i { result[i].code != result[j].code }
   }
+
+  claim every winner in result { winner.route.points == points }
 
   var winners = List<Winner>(), tried = 0
   while winners.size < count and tried < ranked.size {
@@ -46,17 +52,32 @@ fn with_understudies(needed: Int) -> Int { (needed + needed / 8 + 2).round_up(ro
 // Some maps are chaotic for a long while, and then fly apart or fall into a loop. So this follows
 // the very orbits that will be plotted, and gives none for any that's unfit to print at the end.
 fn rehearse(codes: [Code], points: Size) -> List<Winner?> {
+  claim have_points(result, points)
+
   groups = parallel.filled_by(codes.size.ceil_div(routes.width), number => {
-    group = codes.chunk_up_to(number, routes.width)
-    followed = routes.follow(group.map(code => code.map()), points)
-    parallel.filled_by(group.size, lane => admit(group[lane], try followed[lane]))
+    rehearse_group(codes.chunk_up_to(number, routes.width), points)
   })
 
+  prove every group in groups { have_points(group, points) }
   groups.flatten()
 }
 
+fn rehearse_group(codes: [Code], points: Size) -> List<Winner?> {
+  claim have_points(result, points)
+
+  followed = routes.follow(codes.map(code => code.map()), points)
+  parallel.filled_by(codes.size, lane => admit(codes[lane], try followed[lane]))
+}
+
+spec fn have_points(rehearsed: [Winner?], points: Size) -> Bool {
+  every outcome in rehearsed {
+    if outcome is some(winner) { winner.route.points == points }
+  }
+}
+
 fn admit(code: Code, take route: Route) -> Winner? {
-  claim if result is some(winner) { winner.code == code }
+  proved require identical(route.map, code.map())
+  claim if result is some(winner) { winner.code == code and winner.route.points == route.points }
 
   :chaotic(exponent) =
     trial.judge(code.map()) else panic("the screen passed a map that fails its trial")
