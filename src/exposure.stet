@@ -69,10 +69,10 @@ inline fn place_of(point: Int) -> Int { point % 4 * group_size + point / 4 * 4 }
 pub simd fn Exposure.expose(edit self, route: Route, frame: Frame) {
   @sums.fill(0.0)
   var batch = Box.of(Batch {}), queue = [Shares {}; 4]
-  (maps, side) = (route.maps(), @side)
+  side = @side
   edit sums = @sums[..]
   for done in 0..route.points by batch_size {
-    batch.retrace(maps, route.starts(done / stretch_steps), frame)
+    batch.retrace(route, done / stretch_steps, frame)
 
     // Points past the route's end become strays.
     if route.points - done < batch_size { batch.x[lead + route.points - done..].fill(F64.nan()) }
@@ -87,20 +87,30 @@ pub simd fn Exposure.expose(edit self, route: Route, frame: Frame) {
   }
 }
 
-inline fn Batch.retrace(
-  edit self,
-  maps: lanes.Maps<width>,
-  starts: lanes.Points<width>,
-  frame: Frame,
-) {
+// Fills the batch with the route's points, from stretch `first` on.
+inline fn Batch.retrace(edit self, route: Route, first: Size, frame: Frame) {
+  claim every lane in 0..width { @has_stretch(route, first, frame, lane, stretch_steps) }
+
+  (maps, starts) = (route.maps(), route.starts(first))
   before = frame.place(starts.get(0))
   (@x[lead - 1], @y[lead - 1]) = (before.x, before.y)
 
   var x = copy starts.x, y = copy starts.y
   for block in 0..stretch_steps / width {
+    invariant route.is_retraced(x, y, first, block * width)
+    invariant every lane in 0..width { @has_stretch(route, first, frame, lane, block * width) }
+
     var placed_x = [[0.0; width]; width], placed_y = [[0.0; width]; width]
     for step in 0..width {
+      invariant route.is_retraced(x, y, first, block * width + step)
+      invariant every s in 0..step {
+        every k in 0..width {
+          is_placed(placed_x[s][k], placed_y[s][k], route, frame, first + k, block * width + s)
+        }
+      }
+
       maps.advance(edit x, edit y)
+      prove route.is_retraced(x, y, first, block * width + step + 1)
       for k in 0..width {
         p = frame.place(Point { x: x[k], y: y[k] })
         (placed_x[step][k], placed_y[step][k]) = (p.x, p.y)
@@ -109,10 +119,44 @@ inline fn Batch.retrace(
 
     (steps_x, steps_y) = (lanes.transposed(placed_x), lanes.transposed(placed_y))
     for lane in 0..width {
+      invariant every k in 0..width {
+        @has_stretch(route, first, frame, k, block * width + if k < lane { width } else { 0 })
+      }
+
       at = lead + lane * stretch_steps + block * width
       for k in 0..width { @x[at + k] = steps_x[lane][k] }
       for k in 0..width { @y[at + k] = steps_y[lane][k] }
     }
+  }
+}
+
+// Whether the batch has the first `steps` points of the stretch in this lane.
+spec fn Batch.has_stretch(
+  self,
+  route: Route,
+  first: Int,
+  frame: Frame,
+  lane: Int,
+  steps: Int,
+) -> Bool {
+  require 0 <= lane < width, steps <= stretch_steps
+
+  every step in 0..steps {
+    is_placed(
+      @x[lead + lane * stretch_steps + step],
+      @y[lead + lane * stretch_steps + step],
+      route,
+      frame,
+      first + lane,
+      step,
+    )
+  }
+}
+
+// Whether (x, y) is where the frame puts one of a stretch's points, if the route has that stretch.
+spec fn is_placed(x: F64, y: F64, route: Route, frame: Frame, stretch: Int, step: Int) -> Bool {
+  if stretch * stretch_steps < route.points {
+    identical(Point { x, y }, frame.place(route.after(stretch * stretch_steps + step + 1)))
   }
 }
 

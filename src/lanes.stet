@@ -154,6 +154,10 @@ pub inline fn Maps.advance_watched<n>(
 }
 
 pub inline fn transposed<n>(rows: [[F64; n]; n]) -> [[F64; n]; n] {
+  claim every i in 0..n {
+    every k in 0..n { identical(result[i][k], rows[k][i]) }
+  }
+
   var columns = rows
   for i in 0..n {
     for k in 0..n { columns[i][k] = rows[k][i] }
