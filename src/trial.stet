@@ -3,6 +3,8 @@
 //
 // The orbit first settles onto whatever attracts it. Then a close companion joins it, and the
 // average rate at which the two part estimates the largest Lyapunov exponent.
+part verdicts
+
 import ./quadratic { Point, Quadratic }
 
 pub type Verdict =
@@ -75,7 +77,15 @@ spec fn is_true_run(before: Orbit, after: Orbit, steps: Int, inside: Bool) -> Bo
   }
 }
 
+// What it means for a run of `legs` legs to note truly whether any of them ended where it began.
+spec fn notes_repeats(before: Orbit, after: Orbit, legs: Int) -> Bool {
+  if has_reached(before, before.map, before.steps) {
+    after.has_repeated == (before.has_repeated or repeats(before.map, before.steps, legs))
+  }
+}
+
 pub fn judge(map: Quadratic) -> Verdict {
+  claim identical(result, verdict_of(map))
   claim if result is :chaotic(exponent) { stays_bounded(map, 4096) and exponent > 0.01 }
 
   // No map is accused of flying apart unless it did.
@@ -83,17 +93,27 @@ pub fn judge(map: Quadratic) -> Verdict {
 
   var orbit = Orbit { map }
   for stage, legs in settling_legs {
-    invariant has_reached(orbit, map, settling_legs[..stage].sum() * leg_steps)
+    invariant has_reached(orbit, map, steps_in(stage)) and not orbit.has_repeated
+    invariant dismissal(map, stage) is none
 
+    proof dismissal_decides(map, stage + 1)
     if not orbit.settle(legs) { return :flew_apart }
     if orbit.has_repeated { return repeating(map, orbit.at) }
   }
 
+  proof measuring_begins_at(0)
   var companion = Point { x: orbit.at.x + companion_gap, y: orbit.at.y }, growth = 0.0
   for stage in 0..measuring_stages {
     invariant has_reached(orbit, map, 1024 + stage * measuring_legs * leg_steps)
+    invariant dismissal(map, settling_stages + stage) is none and not orbit.has_repeated
+    invariant identical(companion, companion_after(map, stage * measuring_legs))
+    invariant identical(growth, growth_after(map, stage))
 
-    stretch = orbit.measure(edit companion) else return :flew_apart
+    proof measuring_begins_at(stage)
+    proof measuring_begins_at(stage + 1)
+    proof dismissal_decides(map, settling_stages + stage + 1)
+    stretch =
+      orbit.measure(edit companion, proof_only(stage * measuring_legs)) else return :flew_apart
     if orbit.has_repeated { return repeating(map, orbit.at) }
     growth += stretch.ln()
   }
@@ -103,8 +123,15 @@ pub fn judge(map: Quadratic) -> Verdict {
 
 // Where a map's orbit is when its trial ends.
 pub fn end_of(map: Quadratic) -> Point {
+  claim identical(result, position(map, 4096))
+
   var at = start
-  for _ in 0..total_steps { at = map.next(at) }
+  for step in 0..total_steps {
+    invariant identical(at, position(map, step))
+
+    at = map.next(at)
+  }
+
   at
 }
 
@@ -123,10 +150,12 @@ pub fn finished(growth: F64) -> Verdict {
 // Runs a stage with no companion. Returns false if the orbit leaves the bounds.
 fn Orbit.settle(edit self, legs: Size) -> Bool {
   claim is_true_run(old self, self, legs * leg_steps, result)
+  claim if result { notes_repeats(old self, self, legs) }
 
   anchor = @at
   for leg in 0..legs {
     invariant is_true_run(old self, self, leg * leg_steps, true)
+    invariant notes_repeats(old self, self, leg)
 
     if not @run_leg(anchor) { return false }
   }
@@ -136,16 +165,30 @@ fn Orbit.settle(edit self, legs: Size) -> Bool {
 
 // Runs a stage with the companion. Returns the factor by which their gap grew, or none if the orbit
 // leaves the bounds.
-fn Orbit.measure(edit self, edit companion: Point) -> F64? {
+fn Orbit.measure(edit self, edit companion: Point, legs_done: ProofOnly<Int>) -> F64? {
+  proved require legs_done >= 0 and has_reached(self, @map, 1024 + legs_done * leg_steps)
+  proved require identical(companion, companion_after(@map, legs_done))
   claim is_true_run(old self, self, measuring_legs * leg_steps, result is not none)
+  claim if result is some(stretch) {
+    notes_repeats(old self, self, measuring_legs)
+      and identical(stretch, stretch_over(@map, legs_done, measuring_legs))
+      and identical(companion, companion_after(@map, legs_done + measuring_legs))
+  }
 
   anchor = @at
   var stretch = 1.0
   for leg in 0..measuring_legs {
     invariant is_true_run(old self, self, leg * leg_steps, true)
+    invariant notes_repeats(old self, self, leg)
+    invariant identical(stretch, stretch_over(@map, legs_done, leg))
+    invariant identical(companion, companion_after(@map, legs_done + leg))
 
     if not @run_leg(anchor) { return none }
-    for _ in 0..leg_steps { companion = @map.next(companion) }
+    for step in 0..leg_steps {
+      invariant identical(companion, moved(@map, companion_after(@map, legs_done + leg), step))
+
+      companion = @map.next(companion)
+    }
 
     (dx, dy) = (companion.x - @at.x, companion.y - @at.y)
     factor = (dx * dx + dy * dy).sqrt() * (1.0 / companion_gap)
@@ -159,9 +202,19 @@ fn Orbit.measure(edit self, edit companion: Point) -> F64? {
 
 fn Orbit.run_leg(edit self, anchor: Point) -> Bool {
   claim is_true_run(old self, self, leg_steps, result)
+  claim if result {
+    @has_repeated == (old @has_repeated or is_within(@at, anchor, repeat_distance))
+  }
 
   for step in 0..leg_steps {
     invariant is_true_run(old self, self, step, true)
+
+    prove if @steps >= 0 {
+      stays_bounded(@map, @steps + 1)
+        == (stays_bounded(@map, @steps) and is_bounded(position(@map, @steps + 1)))
+    } by {
+      one_more_step(@map, @steps)
+    }
 
     @at = @map.next(@at)
     @steps += 1
