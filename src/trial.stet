@@ -228,6 +228,6 @@ fn Orbit.run_leg(edit self, anchor: Point) -> Bool {
 // A NaN isn't bounded.
 pub fn is_bounded(p: Point) -> Bool { p.x.abs() <= bound and p.y.abs() <= bound }
 
-fn is_within(a: Point, b: Point, distance: F64) -> Bool {
+pub fn is_within(a: Point, b: Point, distance: F64) -> Bool {
   (a.x - b.x).abs() + (a.y - b.y).abs() < distance
 }
