@@ -34,13 +34,48 @@ type Block {
   staying: u16 = 0,
 }
 
-// Lane k of row b holds the map whose index is `on_trial[b * width + k]`. The last row's spare
+// Lane k of row b is slot `b * width + k`, and holds `maps[on_trial[slot]]`. The last row's spare
 // lanes hold leftovers, which run too but are never read.
-type Pool { rows: List<Maps<width>>, blocks: List<Block>, on_trial: List<Int> }
+type Pool {
+  rows: List<Maps<width>>,
+  blocks: List<Block>,
+  on_trial: List<Int>,
+  maps: ProofOnly<List<Quadratic>>,
+}
+
+// The candidates' maps, in order.
+pub spec fn Candidates.maps(self) -> [Quadratic] {
+  claim result.size == @count
+  claim every i in 0..@count { identical(result[i], @rows[i / width].lane(i % width)) }
+
+  range_list(0, @count).map(i => @rows[i / width].lane(i % width))
+}
+
+// Whether these are the verdicts and ends that the maps get, each from its own trial.
+pub spec fn Screened.is_true_of(self, maps: [Quadratic]) -> Bool {
+  @verdicts.size == maps.size
+    and (every i in 0..maps.size { identical(@verdicts[i], trial.verdict_of(maps[i])) })
+    and identical(@ends[..], chaotic_ends(maps, maps.size))
+}
+
+// Where the trials ended for those of the first `count` maps that are chaotic.
+spec fn chaotic_ends(maps: [Quadratic], count: Int) -> [Point] {
+  require count <= maps.size
+
+  if count <= 0 { return [] }
+  (earlier, map) = (chaotic_ends(maps, count - 1), maps[count - 1])
+  if trial.verdict_of(map) is :chaotic(_) { earlier + [trial.position(map, 4096)] } else { earlier }
+}
 
 pub fn one_at_a_time(take candidates: Candidates) -> Screened {
+  spec maps = (old candidates).maps()
+  claim result.is_true_of(maps)
+
   var screened = Screened { verdicts: [], ends: [] }
   for i in 0..candidates.count {
+    invariant screened.verdicts.size == i and identical(screened.ends[..], chaotic_ends(maps, i))
+    invariant every j in 0..i { identical(screened.verdicts[j], trial.verdict_of(maps[j])) }
+
     map = candidates.rows[i / width].get(i % width)
     verdict = trial.judge(map)
     screened.verdicts.push(verdict)
@@ -51,85 +86,355 @@ pub fn one_at_a_time(take candidates: Candidates) -> Screened {
 }
 
 pub fn side_by_side(take candidates: Candidates) -> Screened {
-  tested claim same as one_at_a_time
+  spec maps = (old candidates).maps()
+  claim result.is_true_of(maps)
+  claim same as one_at_a_time
 
+  var verdicts = List.filled(candidates.count, Verdict.flew_apart), pool = Pool.of(candidates)
+  for stage, legs in trial.settling_legs {
+    invariant identical(pool.maps[..], maps) and pool.is_after(stage, false)
+    invariant are_verdicts_after(verdicts, maps, stage)
+
+    pool.settle(legs, proof_only(stage))
+    pool.dismiss(edit verdicts, proof_only(stage), proof_only(false))
+  }
+
+  pool.add_companions()
+  for stage in settling_stages..trial.stage_count {
+    invariant identical(pool.maps[..], maps) and pool.is_after(stage, true)
+    invariant are_verdicts_after(verdicts, maps, stage)
+
+    pool.measure(proof_only(stage))
+    pool.dismiss(edit verdicts, proof_only(stage), proof_only(true))
+  }
+
+  pool.conclude(verdicts)
+}
+
+fn Pool.of(take candidates: Candidates) -> Pool {
+  claim identical(result.maps[..], (old candidates).maps()) and result.is_after(0, false)
+
+  spec maps = candidates.maps()
   Candidates { rows, count } = take candidates
-  var verdicts = List.filled(count, Verdict.flew_apart)
-  var pool = Pool {
+  pool = Pool {
     blocks: List.filled(rows.size, Block {}),
     rows,
     on_trial: List.filled_by(count, index => index),
+    maps: proof_only(maps),
   }
 
-  for stage, legs in trial.settling_legs {
-    for i, edit block in pool.blocks { block.settle(pool.rows[i], legs, proof_only(stage)) }
-    pool.dismiss(edit verdicts)
-  }
-
-  for edit block in pool.blocks { block.add_companions() }
-  for stage in settling_stages..trial.stage_count {
-    for i, edit block in pool.blocks { block.measure(pool.rows[i], proof_only(stage)) }
-    pool.dismiss(edit verdicts)
-  }
-
-  var ends = List<(Int, Point)>()
-  for slot, index in pool.on_trial {
-    block = pool.blocks[slot / width]
-    verdicts[index] = trial.finished(block.growth[slot % width])
-    if verdicts[index] is :chaotic(_) { ends.push((index, block.orbits.get(slot % width))) }
-  }
-
-  ends.sort_by(((index, _)) => index)
-  Screened { verdicts, ends: ends.map(((_, end)) => end) }
+  prove every index in 0..count { pool.on_trial[index] == index and pool.on_trial.has(index) }
+  pool
 }
 
-// Takes out each map that left the bounds or repeated in the last stage. A verdict starts as
-// `:flew_apart`, so only those that repeated need one.
-fn Pool.dismiss(edit self, edit verdicts: [Verdict]) {
+fn Pool.settle(edit self, legs: Int, stage: ProofOnly<Int>) {
+  proved require 0 <= stage < settling_stages and legs == trial.legs_of(stage)
+  proved require @is_after(stage, false)
+  claim identical(@maps, old @maps) and @has_run(stage, false)
+
+  for row in 0..@blocks.size {
+    invariant @is_running(old self, row, stage, false)
+
+    @blocks[row].settle(@rows[row], legs, stage)
+  }
+}
+
+fn Pool.add_companions(edit self) {
+  proved require @is_after(settling_stages, false)
+  claim identical(@maps, old @maps) and @is_after(settling_stages, true)
+
+  proof trial.measuring_begins_at(0)
+  for row in 0..@blocks.size {
+    invariant @blocks.size == @rows.size
+    invariant every r in 0..@rows.size { @blocks[r].is_in_step(@rows[r], settling_stages, r < row) }
+
+    @blocks[row].add_companions()
+  }
+}
+
+fn Pool.measure(edit self, stage: ProofOnly<Int>) {
+  proved require settling_stages <= stage < trial.stage_count and @is_after(stage, true)
+  claim identical(@maps, old @maps) and @has_run(stage, true)
+
+  for row in 0..@blocks.size {
+    invariant @is_running(old self, row, stage, true)
+
+    @blocks[row].measure(@rows[row], stage)
+  }
+}
+
+// Gives the maps that lasted the whole trial their verdicts.
+fn Pool.conclude(self, take verdicts: List<Verdict>) -> Screened {
+  proved require @is_after(trial.stage_count, true)
+  proved require are_verdicts_after(verdicts, @maps, trial.stage_count)
+  claim result.is_true_of(@maps)
+
+  proof trial.measuring_begins_at(trial.measuring_stages)
+  var slots = List.filled(verdicts.size, 0)
+  for slot, index in @on_trial {
+    invariant verdicts.size == @maps.size and slots.size == @maps.size
+    invariant every i in 0..@maps.size {
+      if dismissal(@maps[i], trial.stage_count) is not none {
+        identical(verdicts[i], trial.verdict_of(@maps[i]))
+      }
+    }
+
+    invariant every s in 0..slot {
+      i = @on_trial[s]
+      identical(verdicts[i], trial.verdict_of(@maps[i]))
+        and 0 <= slots[i] < slot
+        and @on_trial[slots[i]] == i
+    }
+
+    prove @lane(slot).is_in_step(trial.stage_count, true)
+    verdicts[index] = trial.finished(@blocks[slot / width].growth[slot % width])
+    slots[index] = slot
+  }
+
+  prove every i in 0..@maps.size { identical(verdicts[i], trial.verdict_of(@maps[i])) }
+  var ends = List<Point>()
+  for index, verdict in verdicts {
+    invariant identical(ends[..], chaotic_ends(@maps, index))
+
+    if verdict is :chaotic(_) {
+      proof trial.dismissal_is_not_chaos(@maps[index], trial.stage_count)
+      slot = slots[index]
+      prove 0 <= slot < @on_trial.size and @on_trial[slot] == index
+      prove @lane(slot).is_in_step(trial.stage_count, true)
+      ends.push(@blocks[slot / width].orbits.get(slot % width))
+    }
+  }
+
+  Screened { verdicts, ends }
+}
+
+// Takes out each map that left the bounds or repeated in this stage.
+fn Pool.dismiss(
+  edit self,
+  edit verdicts: [Verdict],
+  stage: ProofOnly<Int>,
+  has_companions: ProofOnly<Bool>,
+) {
+  proved require 0 <= stage < trial.stage_count and @has_run(stage, has_companions)
+  proved require are_verdicts_after(verdicts, @maps, stage)
+  claim identical(@maps, old @maps) and @is_after(stage + 1, has_companions)
+  claim are_verdicts_after(verdicts, @maps, stage + 1)
+
+  @clear_spare_lanes(stage, has_companions)
+  @judge_repeats(edit verdicts, stage, has_companions)
+  @close_gaps(stage, has_companions)
+}
+
+inline fn Pool.clear_spare_lanes(
+  edit self,
+  stage: ProofOnly<Int>,
+  has_companions: ProofOnly<Bool>,
+) {
+  proved require 0 <= stage < trial.stage_count and @has_run(stage, has_companions)
+  claim identical(@maps, old @maps) and @is_marked(stage, has_companions)
+
   if @on_trial.size % width != 0 and edit @blocks.last() is some(last) {
-    used = u16((1 << (@on_trial.size % width)) - 1)
-    (last.repeated, last.staying) = (last.repeated & used, last.staying & used)
+    used = first_lanes(@on_trial.size % width)
+    (last.repeated, last.staying) = (both(last.repeated, used), both(last.staying, used))
   }
+}
 
-  var kept = 0
+// A verdict starts as `:flew_apart`, so only the maps that repeated need one.
+inline fn Pool.judge_repeats(
+  self,
+  edit verdicts: [Verdict],
+  stage: ProofOnly<Int>,
+  has_companions: ProofOnly<Bool>,
+) {
+  proved require 0 <= stage < trial.stage_count and @is_marked(stage, has_companions)
+  proved require are_verdicts_after(verdicts, @maps, stage)
+  claim are_verdicts_after(verdicts, @maps, stage + 1)
+
   for row, block in @blocks {
-    kept += block.staying.count_ones()
-    each_lane(block.repeated, lane => {
-      verdicts[@on_trial[row * width + lane]] =
-        trial.repeating(@rows[row].get(lane), block.orbits.get(lane))
-    })
-  }
+    invariant @has_judged(verdicts, stage, row * width)
 
-  // There are as many gaps before `kept` as there are maps after it.
-  var source_row = @blocks.size, movers: u16 = 0
-  for row in 0..kept.ceil_div(width) {
-    wanted = u16((1 << min(kept - row * width, width)) - 1)
-    each_lane(~@blocks[row].staying & wanted, gap => {
-      while movers == 0 {
-        source_row -= 1
-        movers = @blocks[source_row].staying
+    var rest = u64(block.repeated)
+    spec var from = 0
+    while rest != 0 {
+      invariant 0 <= from <= width and @has_judged(verdicts, stage, row * width + from)
+      invariant every k in 0..64 {
+        has_bit(rest, k) == (from <= k < width and has_bit(block.repeated, k))
       }
 
-      lane = movers.bit_width() - 1
-      movers ^= u16(1) << lane
-      @move(source_row, lane, row, gap)
-    })
+      decreases width - from
+
+      lane = masks.first_set_bit(rest)
+      prove @has_repeated(row * width + lane)
+        and @lane(row * width + lane).is_in_step(stage + 1, has_companions)
+      verdicts[@on_trial[row * width + lane]] =
+        trial.repeating(@rows[row].get(lane), block.orbits.get(lane))
+      rest = masks.clear_first_set_bit(rest)
+      spec from = lane + 1
+    }
+  }
+}
+
+// Moves the last of the maps that stay into the places of those that don't.
+inline fn Pool.close_gaps(edit self, stage: ProofOnly<Int>, has_companions: ProofOnly<Bool>) {
+  proved require 0 <= stage < trial.stage_count and @is_marked(stage, has_companions)
+  claim identical(@maps, old @maps) and @is_after(stage + 1, has_companions)
+
+  spec marks = @marks()
+  kept = count_staying(@blocks)
+  proof none_stay_between(marks, @on_trial.size, marks.size * width)
+  proof count_grows(marks, 0, @on_trial.size)
+
+  // The slots before `done` are full, and the maps from `cursor` on have been moved.
+  var movers = Movers { row: @blocks.size, lanes: 0, cursor: proof_only(@blocks.size * width) }
+  spec var done = 0
+  for row in 0..kept.ceil_div(width) {
+    invariant done == min(row * width, kept) and movers.are_before_cursor(marks)
+    invariant is_balanced(marks, kept, done, movers.cursor)
+    invariant @is_closing(old self, done, movers.cursor, stage + 1, has_companions)
+
+    var gaps =
+      u64(both(complement(@blocks[row].staying), first_lanes(min(kept - row * width, width))))
+    while gaps != 0 {
+      invariant row * width <= done <= row * width + width and movers.are_before_cursor(marks)
+      invariant is_balanced(marks, kept, done, movers.cursor)
+      invariant @is_closing(old self, done, movers.cursor, stage + 1, has_companions)
+      invariant every k in 0..64 {
+        has_bit(gaps, k)
+          == (k < width and done <= row * width + k < kept and not has_bit(marks[row], k))
+      }
+
+      decreases kept - done
+
+      gap = masks.first_set_bit(gaps)
+      spec cursor: Int = movers.cursor
+      prove every slot in done..row * width + gap { stays(marks, slot) } by {
+        prove not has_bit(gaps, slot - row * width)
+      }
+
+      proof all_stay_between(marks, done, row * width + gap)
+      proof count_grows(marks, row * width + gap + 1, kept)
+      proof count_grows(marks, 0, row * width + gap)
+      lane = movers.next(@blocks, proof_only(marks))
+      proof mover_is_past_kept(marks, kept, row * width + gap, movers.cursor, cursor)
+      spec earlier = self
+      @move(movers.row, lane, row, gap)
+      proof move_closes_gap(
+        old self,
+        earlier,
+        self,
+        done,
+        cursor,
+        row * width + gap,
+        movers.cursor,
+        stage,
+        has_companions,
+      )
+      gaps = masks.clear_first_set_bit(gaps)
+      spec done = row * width + gap + 1
+    }
+
+    spec end = min(row * width + width, kept)
+    prove every slot in done..end { stays(marks, slot) } by {
+      prove not has_bit(gaps, slot - row * width)
+    }
+
+    proof all_stay_between(marks, done, end)
+    spec done = end
   }
 
+  proof none_left_between(marks, kept, movers.cursor)
+  spec closed = self
   @on_trial.truncate(kept)
   @rows.truncate(kept.ceil_div(width))
   @blocks.truncate(kept.ceil_div(width))
+  proof closing_ends(old self, closed, self, kept, movers.cursor, stage, has_companions)
 }
 
-inline fn each_lane(mask: u16, f: fn(masks.Lane16)) {
-  var rest = u64(mask)
-  while rest != 0 {
-    f(masks.first_set_bit(rest))
-    rest = masks.clear_first_set_bit(rest)
+inline fn count_staying(blocks: [Block]) -> Int {
+  spec marks = marks_of(blocks)
+  claim result == staying_before(marks, blocks.size * width)
+
+  var count = 0
+  for row, block in blocks {
+    invariant count == staying_before(marks, row * width) and 0 <= count <= row * width
+
+    proof row_is_counted(marks, row)
+    count += block.staying.count_ones()
   }
+
+  count
+}
+
+// Visits the maps that stay, from the last one back. `lanes` are those that are left in `row`, and
+// `cursor` is the slot that was visited last.
+type Movers { row: Int, lanes: u16, cursor: ProofOnly<Int> }
+
+// Returns the next one's lane.
+inline fn Movers.next(edit self, blocks: [Block], marks: ProofOnly<List<u16>>) -> masks.Lane16 {
+  proved require identical(marks[..], marks_of(blocks))
+  proved require @are_before_cursor(marks) and staying_before(marks, @cursor) > 0
+  claim @are_before_cursor(marks) and @cursor == @row * width + result and @cursor < old @cursor
+  claim stays(marks, @cursor) and every slot in @cursor + 1..old @cursor { not stays(marks, slot) }
+
+  while @lanes == 0 {
+    invariant @are_before_cursor(marks) and @cursor <= old @cursor
+    invariant every slot in @cursor..old @cursor { not stays(marks, slot) }
+    decreases @row
+
+    prove every slot in @row * width..@cursor { not stays(marks, slot) } by {
+      prove not has_bit(@lanes, slot - @row * width)
+    }
+
+    proof none_stay_between(marks, @row * width, old @cursor)
+    @cursor = proof_only(@row * width)
+    @row -= 1
+    @lanes = blocks[@row].staying
+  }
+
+  spec lanes_left = @lanes
+  lane = take_last_lane(edit @lanes)
+  prove every slot in @row * width + lane + 1..@cursor { not stays(marks, slot) } by {
+    prove not has_bit(lanes_left, slot - @row * width)
+  }
+
+  @cursor = proof_only(@row * width + lane)
+  lane
+}
+
+inline fn take_last_lane(edit mask: u16) -> masks.Lane16 {
+  require mask != 0
+  claim has_bit(old mask, result) and every k in result + 1..width { not has_bit(old mask, k) }
+  claim every k in 0..width { has_bit(mask, k) == (has_bit(old mask, k) and k != result) }
+
+  lane = mask.bit_width() - 1
+  mask ^= u16(1) << lane
+  lane
+}
+
+inline fn first_lanes(count: Int) -> u16 {
+  require 0 <= count <= width
+  claim every k in 0..64 { has_bit(result, k) == (k < count) }
+
+  u16((1 << count) - 1)
+}
+
+inline fn both(a: u16, b: u16) -> u16 {
+  claim every k in 0..64 { has_bit(result, k) == (has_bit(a, k) and has_bit(b, k)) }
+
+  a & b
+}
+
+inline fn complement(a: u16) -> u16 {
+  claim every k in 0..width { has_bit(result, k) == not has_bit(a, k) }
+
+  ~a
 }
 
 inline fn Pool.move(edit self, row: Int, lane: masks.Lane16, to_row: Int, to_lane: masks.Lane16) {
+  proved require @is_shaped()
+    and 0 <= to_row * width + to_lane < row * width + lane < @on_trial.size
+  claim @has_moved(old self, row * width + lane, to_row * width + to_lane)
+
   (map, at) = (@rows[row].get(lane), @blocks[row].orbits.get(lane))
   (companion, growth) = (@blocks[row].companions.get(lane), @blocks[row].growth[lane])
   @rows[to_row].set(to_lane, map)

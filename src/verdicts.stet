@@ -105,3 +105,7 @@ pub proof fn dismissal_decides(map: Quadratic, stages: Int) {
   if dismissal(map, stages) is not none { dismissal_is_final(map, stages, stage_count) }
   if stages >= settling_stages { measuring_begins_at(stages - settling_stages) }
 }
+
+pub proof fn dismissal_is_not_chaos(map: Quadratic, stages: Int) {
+  claim dismissal(map, stages) is not some(:chaotic(_))
+}
