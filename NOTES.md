@@ -27,5 +27,7 @@
 - If too few maps are fit to print, the sheets for those that are still get saved.
 - Sheets are saved and reported in the order of their rank. If one can't be saved, no later one is.
 - If the report's reader goes away, as with `| head`, the run stops quietly with exit code 141.
+- Ctrl-C, SIGTERM or SIGHUP stops the run once its unfinished files are removed, and it then ends by
+  that signal. The last sheet that was saved may not have been reported.
 - The output folder is made if it's missing. A file of the same name, which means the same seed, map
   and paper, is replaced.

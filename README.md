@@ -63,4 +63,10 @@ Only tested:
   do. For colors, that rests on a bound on the rounding errors, which was worked out by hand.
 - The same seed gives the same bytes, on one core or several.
 - A sheet shows its own winner, isn't nearly bare, and is a valid PNG of its paper's size.
-- Sheets are saved and reported in order, and a failure never leaves part of one.
+- Sheets are saved and reported in order, and a sheet's name never holds part of one. A failed
+  write, a closed pipe, Ctrl-C, SIGTERM or SIGHUP leaves no unfinished file either.
+
+That last promise stops where the program can't clean up: at `kill -9`, Ctrl-\, a second Ctrl-C, a
+crash or a power cut, or on a disk that refuses the removal or stalls for five seconds after a
+signal. A run may then leave up to three hidden files named `.wrap-….saving~`, of several megabytes
+each. No later run removes them, and they're safe to delete.

@@ -3,6 +3,7 @@ import cli
 import cores
 import io
 import parallel
+import unix
 import ./looks
 import ./press
 import ./quadratic { Code }
@@ -57,6 +58,12 @@ fn search_and_rank(seed: u64, options: Options) -> List<Code> {
   looks.rank(findings.chaotic)
 }
 
+// A shell expects a command to end by the signal that stopped it.
+fn end_by(signal: unix.SignalKind) -> u8 {
+  Signals.exit_with_signal(signal)
+  signal.exit_code()
+}
+
 fn main() -> u8 {
   options = cli.read<Options>("giftwrap") catch e { return cli.report(e) }
   run(options) catch e {
@@ -65,6 +72,7 @@ fn main() -> u8 {
         io.report(1, "giftwrap: only made {few.found} of {options.sheets}; try more --candidates")
       io.Error(reason) => io.report(3, "giftwrap: {reason}")
       press.ReaderLeft(_) => 141  // Any command that's stopped by a closed pipe gives this.
+      press.Interrupted(by) => end_by(by.signal)
       search.Disagreement(about) =>
         io.report(4, "giftwrap: a bug: the two screens disagree about {about.code.letters()}")
     }

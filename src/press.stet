@@ -4,7 +4,9 @@
 import cores
 import file_changes
 import io
+import sockets
 import tasks
+import unix
 import ./exposure { Exposure }
 import ./png { Image }
 import ./rota { Rota }
@@ -29,10 +31,27 @@ const turn_ended = tasks.Notify.new()
 const most_savers = 3
 const most_threads = 256
 
+// How long the savers get to remove their unfinished files after a signal.
+const grace = 5s
+
+// A signal, such as Ctrl-C's, stopped the printing.
+pub data Interrupted { signal: unix.SignalKind }
+
 // The sheets have to have tiles of one size. `films` are used before any new ones are made.
 pub fn print(designs: [Sheet], folder: Path, core_count: Size, take films: List<Exposure>) {
   if designs.is_empty() { return }
 
+  // A signal would end the program at once, and leave the savers' unfinished files behind.
+  (_, received) = sockets.until_signal([:int, :term, :hup], grace, () => {
+    run_threads(designs, folder, core_count, films) catch e {
+      if not tasks.is_canceled() { fail e }
+    }
+  })
+
+  if received is some(signal) { fail Interrupted { signal } }
+}
+
+fn run_threads(designs: [Sheet], folder: Path, core_count: Size, take films: List<Exposure>) {
   renderers = min(core_count, most_threads - most_savers)
   savers = min(designs.size, most_savers)
   _ = Stdout.flush()  // Other threads print next.

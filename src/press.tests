@@ -35,6 +35,7 @@ fn print_small_sheets() -> u8 {
     return match e {
       io.Error(reason) => io.report(3, "{reason}")
       ReaderLeft(_) => 141
+      Interrupted(_) => 130
     }
   }
 
@@ -80,6 +81,32 @@ test "whatever fails, sheets are reported in order, and none is left in part" wi
         some(bytes) => expect bytes == files[i]
         none => expect not printed.stdout.contains(sheet.file_name())
       }
+    }
+  })
+}
+
+test "a signal leaves whole sheets in order, and nothing else" with scenarios {
+  (signal, delay) = each(
+    (unix.SignalKind.int, 15ms),
+    (unix.SignalKind.int, 120ms),
+    (unix.SignalKind.term, 60ms),
+    (unix.SignalKind.hup, 90ms),
+  )
+  designs = small_sheets(5)
+  scenarios.run(print_small_sheets, autostart: false, () => {
+    scenarios.set_disk_fault(:slow(10ms), checks_next_run: false)
+    run = scenarios.start_command("5 2")
+    scenarios.wait(delay)
+    run.signal(signal)
+    expect run.wait_for_exit(grace) == 130
+    expect report_of(designs).starts_with(run.stdout())
+
+    var names = List<Text>()
+    scenarios.main_host().edit_disk((edit disk) => names = disk.files.keys())
+    expect names.size < designs.size
+    expect names.sorted() == designs[..names.size].map(sheet => sheet.file_name())
+    for sheet in designs[..names.size] {
+      expect scenarios.read_file_bytes(sheet.file_name()) == file_of(sheet)
     }
   })
 }
