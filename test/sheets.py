@@ -24,6 +24,7 @@ def run(folder, *arguments, exit_code=0, **options):
 
 
 def check_sheet(file, paper):
+    """Returns its rows of pixels."""
     assert file[:8] == b"\x89PNG\r\n\x1a\n"
     chunks, at = {}, 8
     while at < len(file):
@@ -43,6 +44,7 @@ def check_sheet(file, paper):
               for y in range(0, height, 23) for x in range(0, width, 23)]
     bare = Counter(pixels).most_common(1)[0][1] / len(pixels)
     assert 0.2 < bare < 0.95, f"{bare:.0%} of the sheet is one color"
+    return [lines[at + 1:at + stride] for at in range(0, len(lines), stride)]
 
 
 def use_one_core():
@@ -78,9 +80,18 @@ assert not any(code in printed for code in re.findall(r"map (\w{12}),", run("oth
 unseeded = run("unseeded", "-n", "1")
 assert run("reseeded", "-n", "1", "--seed", unseeded[0].split()[1]) == unseeded
 
-for paper in PAPER_MM:
-    [sheet] = run(paper, "--seed", "3", "-n", "1", "--paper", paper)[1].values()
-    check_sheet(sheet, paper)
+# Other paper keeps the same maps and colors: each sheet is a corner of the largest one, and has the
+# same caption.
+largest = {}
+for paper in sorted(PAPER_MM, key=PAPER_MM.get, reverse=True):
+    report, files = run(paper, "--seed", "3", "-n", "2", "--paper", paper)
+    captions = re.findall(r"^(\S+\.png): (.*)", report, re.M)
+    assert len(captions) == 2
+    for rank, (name, caption) in enumerate(captions):
+        rows = check_sheet(files[name], paper)
+        whole_caption, whole = largest.setdefault(rank, (caption, rows))
+        assert caption == whole_caption, (paper, caption, whole_caption)
+        assert rows == [row[:len(rows[0])] for row in whole[:len(rows)]], (paper, rank)
 
 # A search that comes up short saves what it has.
 assert len(run("short", "--seed", "1", "--candidates", "1000", "-n", "50", exit_code=1)[1]) == 10
