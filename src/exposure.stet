@@ -13,11 +13,27 @@ pub inline fn Hits.step_length(self) -> F64 { F64(@travel) / F64(@count) }
 
 // `sums` has each cell's count and then its travel, row by row. After the square there's a gutter,
 // which catches the strays that fall outside it.
-pub data Exposure { side: Side, sums: List<F32> }
+pub type Exposure { pub readonly side: Side, sums: List<F32> }
+  // The gutter has room for a stray's four cells, and for a `row` that begins at the last cell.
+  claim @sums.size == 2 * (@side * @side + @side + 16)
 
-// The gutter has room for a stray's four cells, and for a `row` that begins at the last cell.
 pub fn Exposure.new(side: Side) -> Exposure {
+  claim result.side == side
+
   Exposure { side, sums: List.filled(2 * (side * side + side + 16), F32(0)) }
+}
+
+// The system only provides memory when it's first written to, which takes a while.
+pub fn Exposure.touch_pages(edit self) {
+  claim @side == old @side
+
+  for at in 0..@sums.size by 1024 { @sums[at] = 0.0 }
+}
+
+pub fn Exposure.set_hits(edit self, cell: Int, hits: Hits) {
+  require 0 <= cell < @side * @side
+
+  (@sums[2 * cell], @sums[2 * cell + 1]) = (hits.count, hits.travel)
 }
 
 pub inline fn Exposure.hits(self, cell: Int) -> Hits {
@@ -28,6 +44,9 @@ pub data Row { counts: [F32; 16], travels: [F32; 16] }
 
 // The hits on sixteen cells from `first` on. Any from `end` on count as bare.
 pub inline fn Exposure.row(self, first: Size, end: Size) -> Row {
+  require first < end <= @side * @side
+  claim never panics
+
   (pairs, inside) = (@sums[2 * first..2 * first + 32], i32(min(end - first, 16)))
   var counts = [F32(0); 16], travels = [F32(0); 16]
   for k in 0..16 { (counts[k], travels[k]) = (pairs[2 * k], pairs[2 * k + 1]) }
@@ -67,6 +86,8 @@ inline fn place_of(point: Int) -> Int { point % 4 * group_size + point / 4 * 4 }
 //
 // The sums are rounded as they grow, so the points have to be added in their order.
 pub simd fn Exposure.expose(edit self, route: Route, frame: Frame) {
+  claim @side == old @side
+
   @sums.fill(0.0)
   var batch = Box.of(Batch {}), queue = [Shares {}; 4]
   side = @side

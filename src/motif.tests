@@ -29,7 +29,7 @@ test "a motif has bare paper, faint and strong ink, and both ends of its shades"
 
 test "cells that are all alike get the middle shade" {
   var film = Exposure.new(2)
-  film.sums[..2].copy_from([2.0, 4.0])
+  film.set_hits(0, exposure.Hits { count: 2.0, travel: 4.0 })
   expect inks(film).map(ink => ink.shade) == [0.5, 0.0, 0.0, 0.0]
 }
 

@@ -16,6 +16,11 @@ pub type Tile {
   stamps: Stamps,
   patches: List<List<Patch>>,
 }
+  claim @bare_row.size == 3 * @side and @stamps.large.rows.size <= @side
+  claim @patches.size == @side
+  claim every row in @patches {
+    every patch in row { patch.x < @side }
+  }
 
 data Patch { x: Size, pixel: u32 }
 
@@ -30,9 +35,16 @@ table Placement | is_small: Bool | x: Int | y: Int | across: Int | down: Int {
 
 pub fn tile(motif: Motif, palette: Palette, side: png.Side) -> Tile {
   require motif.film.side <= side
+  claim result.side == side
 
   bare_row = palettes.color(palette.paper).bytes().repeat(side)
-  var made = Tile { side, bare_row, stamps: stamps.of(motif, palette), patches: [] }
+  var made = Tile {
+    side,
+    bare_row,
+    stamps: stamps.of(motif, palette),
+    patches: List.filled(side, []),
+  }
+
   patches = List.filled_by(side, y => {
     made.overlaps(y).map(x => Patch { x, pixel: made.exact_pixel(motif, palette, x, y) })
   })
@@ -43,6 +55,9 @@ pub fn tile(motif: Motif, palette: Palette, side: png.Side) -> Tile {
 
 // Fills in row y, with a byte each for red, green and blue.
 pub simd fn Tile.draw(self, y: Int, edit rgb: [u8]) {
+  require 0 <= y < @side, rgb.size == 3 * @side
+  claim never panics
+
   rgb.copy_from(@bare_row)
   @each_run(y, (x, pixels, is_reversed) => {
     edit out = rgb[3 * x..3 * (x + pixels.size)]
@@ -128,6 +143,8 @@ inline fn Tile.each_run(self, y: Int, f: fn(Size, [u32], Bool)) {
 
 // The pixels of row y that are in more than one run.
 fn Tile.overlaps(self, y: Int) -> List<Size> {
+  claim every x in result { x < @side }
+
   var runs = List<(Size, Size)>(), xs = List<Size>()
   @each_run(y, (from, pixels, _) => {
     for (other_from, other_to) in runs {

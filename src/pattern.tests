@@ -32,8 +32,8 @@ test "any hits make the plain tile" (seed: u64, side: u8, gap: u8, inked: u8, pa
   for cell in 0..film.side * film.side {
     if rng.below(255) >= inked { continue }
     count = (count_range * (rng.float() - 0.7)).exp2()
-    film.sums[2 * cell] = F32(count)
-    film.sums[2 * cell + 1] = F32(count * 256.0 * (1.0 + step_range * rng.float()))
+    travel = count * 256.0 * (1.0 + step_range * rng.float())
+    film.set_hits(cell, Hits { count: F32(count), travel: F32(travel) })
   }
 
   expect_plain_tile(film, palette, film.side + gap % 32)

@@ -56,11 +56,10 @@ pub fn Sheet.caption(self) -> Text {
   "map {@winner.code.letters()}, exponent {@winner.exponent.to_fixed(3)}, {@palette.name}"
 }
 
-// One film can be used for any number of sheets. The system only provides memory when it's first
-// written to, which takes a while, so that's done here.
+// One film can be used for any number of sheets whose tiles are of one size.
 pub fn blank_film(tile_side: png.Side = full_tile_side) -> Exposure {
   var film = Exposure.new(pattern.motif_side(tile_side))
-  for at in 0..film.sums.size by 1024 { film.sums[at] = 0.0 }
+  film.touch_pages()
   film
 }
 

@@ -8,11 +8,19 @@ import ./motif { Motif, shade_gain, shrinkage, strength_gain }
 import ./palettes { Palette }
 
 // Each row only has the pixels from its first inked one to its last.
-pub data Stamp { rows: List<Span> }
+pub type Stamp { pub readonly rows: List<Span> }
+  // It's square.
+  claim fit_within(@rows, @rows.size)
+
 pub data Span { first: Size = 0, pixels: List<u32> = [] }
 
+pub spec fn fit_within(spans: [Span], side: Int) -> Bool {
+  every span in spans { span.first + span.pixels.size <= side }
+}
+
 // The small stamp is on its side, so its rows are the motif's columns.
-pub data Stamps { large: Stamp, small: Stamp }
+pub type Stamps { pub readonly large: Stamp, pub readonly small: Stamp }
+  claim @small.rows.size == @large.rows.size / shrinkage
 
 const width = 16
 type Row = [F32; width]
@@ -28,34 +36,53 @@ const strip_rows = 23
 data Strip { large: List<Span> = [], small: List<u32> = [] }
 
 pub fn of(motif: Motif, palette: Palette) -> Stamps {
+  claim result.large.rows.size == motif.film.side
+
   (side, small_side) = (motif.film.side, motif.film.side / shrinkage)
   strips = parallel.filled_by(side.ceil_div(strip_rows * shrinkage), number => {
     top = number * strip_rows * shrinkage
     paint_strip(motif, palette, top, min(top + strip_rows * shrinkage, side))
   })
 
-  var large = List<Span>(), small = List<u32>(), column = List.filled(small_side, u32(0))
-  for strip in take strips {
+  var large = List<Span>(), small = List<u32>()
+  for number, strip in take strips {
+    invariant large.size == min(number * strip_rows * shrinkage, side) and fit_within(large, side)
+
     small.extend(strip.small)
     large.append(strip.large)
   }
 
-  columns = List.filled_by(small_side, x => {
-    for y, edit pixel in column { pixel = small[y * small_side + x] }
-    trimmed(column)
-  })
+  Stamps { large: Stamp { rows: large }, small: on_its_side(small, small_side) }
+}
 
-  Stamps { large: Stamp { rows: large }, small: Stamp { rows: columns } }
+// `pixels` has a square's rows, one after another.
+fn on_its_side(pixels: [u32], side: Size) -> Stamp {
+  claim result.rows.size == side
+
+  var rows = List<Span>(), column = List.filled(side, u32(0))
+  for x in 0..side {
+    invariant rows.size == x and column.size == side and fit_within(rows, side)
+
+    for y, edit pixel in column { pixel = pixels[y * side + x] }
+    rows.push(trimmed(column))
+  }
+
+  Stamp { rows }
 }
 
 // `strengths` and `shades` are totals down each column of the small row that's being made. Each
 // shade is weighted by its strength.
 fn paint_strip(motif: Motif, palette: Palette, top: Size, bottom: Size) -> Strip {
+  require top <= bottom
+  claim result.large.size == bottom - top and fit_within(result.large, motif.film.side)
+
   (side, brush) = (motif.film.side, Brush.new(motif, palette))
   room = side.round_up(width * shrinkage)
   var strip = Strip {}, pixels = List.filled(room, u32(0))
   var strengths = List.filled(room, F32(0)), shades = List.filled(room, F32(0))
   for y in top..bottom {
+    invariant strip.large.size == y - top and fit_within(strip.large, side)
+
     brush.estimate_large(motif, y, edit pixels, edit strengths, edit shades)
     settle(edit pixels, side, x => palette.over(palette.bare(), motif.ink(x, y)))
     strip.large.push(trimmed(pixels[..side]))
@@ -89,6 +116,8 @@ inline fn settle(edit pixels: [u32], count: Size, exact: fn(Int) -> u32) {
 }
 
 simd fn trimmed(pixels: [u32]) -> Span {
+  claim result.first + result.pixels.size <= pixels.size
+
   first = pixels.find_where(pixel => pixel & inked != 0) else return Span {}
   last = pixels.find_last_where(pixel => pixel & inked != 0) else first
   Span { first, pixels: pixels[first..last + 1].map(pixel => pixel & color_bits) }
