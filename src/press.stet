@@ -37,8 +37,14 @@ const grace = 5s
 // A signal, such as Ctrl-C's, stopped the printing.
 pub data Interrupted { signal: unix.SignalKind }
 
-// The sheets have to have tiles of one size. `films` are used before any new ones are made.
+// `films` are used before any new ones are made.
 pub fn print(designs: [Sheet], folder: Path, core_count: Size, take films: List<Exposure>) {
+  // Any film may be used for any sheet.
+  proved require every sheet in designs { sheet.tile_side == designs[0].tile_side }
+  proved require every sheet in designs {
+    every film in films { sheet.fits(film) }
+  }
+
   if designs.is_empty() { return }
 
   // A signal would end the program at once, and leave the savers' unfinished files behind.
@@ -101,7 +107,7 @@ fn save_some(designs: [Sheet], first: Size, folder: Path) {
     }
 
     report("{name}: {designs[number].caption()}")
-    Jobs.end_turn()
+    Jobs.end_turn(number)
     turn_ended.wake_all()
     job_ready.wake_all()
   }

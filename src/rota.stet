@@ -11,7 +11,7 @@ pub type Job = plot(sheet: Size) | encode(sheet: Size, tile: Frozen<Tile>, piece
 type Draft { sheet: Size, tile: Frozen<Tile>, pieces: List<Piece?>, begun: Size = 0 }
 
 // Sheets are numbered from 0. The first `plotted` have been handed out, `tiled` of those have come
-// back, and the first `saved` are finished. `drafts` are in their sheets' order.
+// back, and the first `saved` are finished.
 pub type Rota {
   sheets: Size,
   renderers: Size,
@@ -22,6 +22,16 @@ pub type Rota {
   drafts: List<Draft> = [],
   images: Map<Size, Image> = Map(),
 }
+  claim @saved <= @tiled <= @plotted <= @sheets
+  claim @plotted - @saved <= @renderers + backlog
+  // The drafts are of different sheets that have been handed out, and are in their order.
+  claim every draft in @drafts { draft.sheet < @plotted and draft.begun <= draft.pieces.size }
+  claim every j in 0..@drafts.size {
+    every i in 0..j { @drafts[i].sheet < @drafts[j].sheet }
+  }
+  claim every method { @sheets == old @sheets and @plotted >= old @plotted }
+  // Only `end_turn` passes the turn on.
+  claim every method except [end_turn] { @saved == old @saved }
 
 // Plotting stops if this many sheets are waiting for a slow disk, or they would fill the memory.
 const backlog = 4
@@ -33,6 +43,18 @@ pub fn Rota.new(sheets: Size, renderers: Size, take films: List<Exposure>) -> Ro
 // Returns none if the renderer has to wait. Encoding comes first, so that the disk is kept busy.
 // But a plot is a long job, so the last few start as soon as they can.
 pub fn Rota.next_job(edit self) -> Job? {
+  // Each sheet is plotted once, in order.
+  claim @plotted == old @plotted + Int(result is some(:plot(_)))
+  claim if result is some(:plot(sheet)) { sheet == old @plotted }
+
+  // No renderer leaves while there's a job to come, or waits while there's one that it may do.
+  claim if result is some(:leave) { @tiled == @sheets and @has_begun_every_piece() }
+  claim if result is none {
+    @has_begun_every_piece()
+      and @tiled < @sheets
+      and (@plotted == @sheets or @plotted - @saved == @renderers + backlog)
+  }
+
   unplotted = @sheets - @plotted
   may_plot = unplotted > 0 and @plotted - @saved < @renderers + backlog
   is_plot_urgent = may_plot and unplotted <= @renderers / 2
@@ -47,13 +69,19 @@ pub fn Rota.next_job(edit self) -> Job? {
   :plot(@plotted - 1)
 }
 
+spec fn Rota.has_begun_every_piece(self) -> Bool {
+  every draft in @drafts { draft.begun == draft.pieces.size }
+}
+
 pub fn Rota.has_begun_every_plot(self) -> Bool { @plotted == @sheets }
 
 pub fn Rota.take_film(edit self) -> Exposure? { @films.pop() }
 
 pub fn Rota.add_tile(edit self, sheet: Size, take tile: Frozen<Tile>, piece_count: Size) {
+  require sheet < @plotted, @tiled < @plotted, not @drafts.any(other => other.sheet == sheet)
+
   draft = Draft { sheet, tile, pieces: List.filled(piece_count, none) }
-  @drafts.insert(@drafts.count(other => other.sheet < sheet), draft)
+  @drafts.insert(@drafts.find_where(other => other.sheet > sheet) else @drafts.size, draft)
   @tiled += 1
 }
 
@@ -74,4 +102,9 @@ pub fn Rota.take_image(edit self, sheet: Size) -> Image? { @images.swap_remove(s
 
 pub fn Rota.is_turn_of(self, sheet: Size) -> Bool { @saved == sheet }
 
-pub fn Rota.end_turn(edit self) { @saved += 1 }
+pub fn Rota.end_turn(edit self, sheet: Size) {
+  require @is_turn_of(sheet), @saved < @tiled
+  claim @saved == sheet + 1
+
+  @saved += 1
+}

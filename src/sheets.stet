@@ -32,7 +32,8 @@ pub data Sheet {
 // No palette is used again until all have been.
 pub fn design(seed: u64, chosen: [Winner], paper: Paper) -> List<Sheet> {
   claim result.size == chosen.size
-  claim every i, sheet in result { sheet.winner.code == chosen[i].code }
+  claim every i, sheet in result { identical(sheet.winner, chosen[i]) }
+  claim every sheet in result { sheet.paper == paper and sheet.tile_side == full_tile_side }
 
   // The search has the streams from 0 up.
   var rng = random.stream(seed, -1), sheets = List<Sheet>()
@@ -58,12 +59,20 @@ pub fn Sheet.caption(self) -> Text {
 
 // One film can be used for any number of sheets whose tiles are of one size.
 pub fn blank_film(tile_side: png.Side = full_tile_side) -> Exposure {
+  claim result.side == pattern.motif_side(tile_side)
+
   var film = Exposure.new(pattern.motif_side(tile_side))
   film.touch_pages()
   film
 }
 
+// A film of another size would make the motif too large or too small for the tile.
+pub fn Sheet.fits(self, film: Exposure) -> Bool { film.side == pattern.motif_side(@tile_side) }
+
 pub fn Sheet.tile(self, edit film: Exposure) -> Tile {
+  require @fits(film)
+  claim result.side == @tile_side and @fits(film)
+
   motif.plot(@winner, @angle, edit film)
   pattern.tile(Motif.of(film), @palette, @tile_side)
 }
