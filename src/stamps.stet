@@ -154,22 +154,57 @@ fn Brush.new(motif: Motif, palette: Palette) -> Brush {
     count_scale: F32(strength_gain / motif.typical_count),
     typical_step: F32(motif.typical_step),
     step_scale: F32(step_scale),
-    channels: [channel_of(palette, 16), channel_of(palette, 8), channel_of(palette, 0)],
+    channels: channels_of(palette),
     bare: palette.bare(),
     large_margin: F32(0.0005 + shade_margin),
     small_margin: F32(0.005 + shade_margin),
   }
 }
 
-fn channel_of(palette: Palette, shift: Int) -> Channel {
-  (paper, low) = (F32((palette.paper >> shift) & 0xff), F32((palette.low >> shift) & 0xff))
-  (middle, high) = (F32((palette.middle >> shift) & 0xff), F32((palette.high >> shift) & 0xff))
+// Red comes first.
+fn channels_of(palette: Palette) -> [Channel; 3] {
+  (paper, low) = (palettes.color(palette.paper), palettes.color(palette.low))
+  (middle, high) = (palettes.color(palette.middle), palettes.color(palette.high))
+  [
+    Channel.of(paper.red, low.red, middle.red, high.red),
+    Channel.of(paper.green, low.green, middle.green, high.green),
+    Channel.of(paper.blue, low.blue, middle.blue, high.blue),
+  ]
+}
+
+fn Channel.of(paper: F64, low: F64, middle: F64, high: F64) -> Channel {
   Channel {
-    paper,
-    middle: middle - paper,
-    slope_below: 2.0 * (middle - low),
-    slope_above: 2.0 * (high - middle),
+    paper: F32(paper),
+    middle: F32(middle - paper),
+    slope_below: F32(2.0 * (middle - low)),
+    slope_above: F32(2.0 * (high - middle)),
   }
+}
+
+// An `Ink`, in single precision.
+data Estimate { strength: F32, shade: F32 }
+
+inline fn Brush.estimate(self, count: F32, travel: F32) -> Estimate {
+  offset = if count > 0.0 { travel / count - @typical_step } else { 0.0 }
+  Estimate {
+    strength: 1.0 - (-@count_scale * count).exp(),
+    shade: 1.0 / (1.0 + (-@step_scale * offset).exp()),  // This is 0.5 + 0.5 tanh(z / 2).
+  }
+}
+
+// Takes a square's total strength, and the total of its shades weighted by their strengths.
+inline fn shrunk_estimate(total: F32, weighted: F32) -> Estimate {
+  root = (total / F32(shrinkage * shrinkage)).sqrt()
+  Estimate {
+    strength: root * root.sqrt(),
+    shade: if total == 0.0 { 0.0 } else { weighted / total },
+  }
+}
+
+// The channel's level where this ink lies on bare paper, before it's rounded.
+inline fn Channel.level(self, ink: Estimate) -> F32 {
+  slope = if ink.shade < 0.5 { @slope_below } else { @slope_above }
+  (ink.shade - 0.5).mul_add(slope, @middle).mul_add(ink.strength, @paper)
 }
 
 // Estimates the pixels of row y, and adds its inks to the totals.
@@ -192,16 +227,8 @@ simd fn Brush.estimate_large(
 
     var strength = [F32(0); width], shade = [F32(0); width]
     for k in 0..width {
-      offset = if cells.counts[k] > 0.0 {
-        cells.travels[k] / cells.counts[k] - @typical_step
-      } else {
-        0.0
-      }
-
-      strength[k] = 1.0 - (-@count_scale * cells.counts[k]).exp()
-
-      // This is the same as 0.5 + 0.5 tanh(z / 2).
-      shade[k] = 1.0 / (1.0 + (-@step_scale * offset).exp())
+      ink = @estimate(cells.counts[k], cells.travels[k])
+      (strength[k], shade[k]) = (ink.strength, ink.shade)
     }
 
     edit total_strength = strengths[x..x + width]
@@ -218,9 +245,8 @@ simd fn Brush.estimate_small(self, strengths: [F32], shades: [F32], edit pixels:
     (totals, weighted) = (squares(strengths, x), squares(shades, x))
     var strength = [F32(0); width], shade = [F32(0); width]
     for k in 0..width {
-      root = (totals[k] / F32(shrinkage * shrinkage)).sqrt()
-      strength[k] = root * root.sqrt()
-      shade[k] = if totals[k] == 0.0 { 0.0 } else { weighted[k] / totals[k] }
+      ink = shrunk_estimate(totals[k], weighted[k])
+      (strength[k], shade[k]) = (ink.strength, ink.shade)
     }
 
     colors = @colors(strength, shade, @small_margin)
@@ -246,8 +272,7 @@ inline fn Brush.colors(self, strength: Row, shade: Row, margin: F32) -> [u32; wi
   for i in 0..3 {
     channel = @channels[2 - i]
     for k in 0..width {
-      slope = if shade[k] < 0.5 { channel.slope_below } else { channel.slope_above }
-      value = (shade[k] - 0.5).mul_add(slope, channel.middle).mul_add(strength[k], channel.paper)
+      value = channel.level(Estimate { strength: strength[k], shade: shade[k] })
       nearest = value.round_half_even()
       packed[k] = packed[k].mul_add(256.0, nearest)
 
