@@ -2,9 +2,11 @@
 //
 // A color ends up as three bytes, so single precision nearly always settles it. Each one is
 // estimated in lanes, and any estimate that's too near a rounding boundary is worked out exactly.
+part margins
+
 import masks
 import parallel
-import ./motif { Motif, shade_gain, shrinkage, strength_gain }
+import ./motif { Ink, Motif, shade_gain, shrinkage, strength_gain }
 import ./palettes { Palette }
 
 // Each row only has the pixels from its first inked one to its last.
@@ -139,26 +141,21 @@ type Brush {
   small_margin: F32,
 }
 
-// The margins are at least twice the worst error, given that exp is within one unit in the last
-// place. With u = 2^-24 and r = typical_step * step_scale:
-// - A strength is off by at most 3u, and a shade by (4 + r / 2) u.
-// - A channel moves by up to 255 with the strength and 510 with the shade, and its own arithmetic
-//   adds 1,000 u. That comes to (3,800 + 255 r) u, or 0.00023 + 0.000015 r.
-// - A small pixel whose mean strength is below 0.0002 is within 0.43 of the paper's color, and
-//   rounds to it. Above that, the power and the division magnify a strength's error at most 8.5
-//   times, which with the extra sums comes to 0.0023 + 0.000015 r.
 fn Brush.new(motif: Motif, palette: Palette) -> Brush {
-  step_scale = if motif.spread > 0.0 { 2.0 * shade_gain / motif.spread } else { 0.0 }
-  shade_margin = 0.000_03 * motif.typical_step * step_scale
+  step_scale = step_scale_of(motif)
   Brush {
     count_scale: F32(strength_gain / motif.typical_count),
     typical_step: F32(motif.typical_step),
     step_scale: F32(step_scale),
     channels: channels_of(palette),
     bare: palette.bare(),
-    large_margin: F32(0.0005 + shade_margin),
-    small_margin: F32(0.005 + shade_margin),
+    large_margin: Scale.large.margin(touchiness(motif)),
+    small_margin: Scale.small.margin(touchiness(motif)),
   }
+}
+
+fn step_scale_of(motif: Motif) -> F64 {
+  if motif.spread > 0.0 { 2.0 * shade_gain / motif.spread } else { 0.0 }
 }
 
 // Red comes first.
@@ -201,10 +198,14 @@ inline fn shrunk_estimate(total: F32, weighted: F32) -> Estimate {
   }
 }
 
+// How far the ink of this shade is from the paper.
+inline fn Channel.reach(self, shade: F32) -> F32 {
+  (shade - 0.5).mul_add(if shade < 0.5 { @slope_below } else { @slope_above }, @middle)
+}
+
 // The channel's level where this ink lies on bare paper, before it's rounded.
 inline fn Channel.level(self, ink: Estimate) -> F32 {
-  slope = if ink.shade < 0.5 { @slope_below } else { @slope_above }
-  (ink.shade - 0.5).mul_add(slope, @middle).mul_add(ink.strength, @paper)
+  @reach(ink.shade).mul_add(ink.strength, @paper)
 }
 
 // Estimates the pixels of row y, and adds its inks to the totals.
@@ -282,7 +283,7 @@ inline fn Brush.colors(self, strength: Row, shade: Row, margin: F32) -> [u32; wi
   }
 
   for k in 0..width {
-    flags = if worst[k] < 0.5 - margin {
+    flags = if is_trusted(worst[k], margin) {
       if strength[k] > 0.0 { inked } else { 0 }
     } else {
       doubtful

@@ -1,7 +1,6 @@
 // Measures the estimates' real errors, and compares them with their margins.
 import random
 import ./exposure { Exposure, Hits }
-import ./motif { Ink }
 import ./samples
 import ./winners
 
@@ -52,9 +51,16 @@ fn expect_safe_margins(film: Exposure, palette: Palette) {
   (large, small) = (large_inks(motif, brush), small_inks(motif, brush))
   expect 2.0 * largest_error(large, brush, palette) <= F64(brush.large_margin)
   expect 2.0 * largest_error(small, brush, palette) <= F64(brush.small_margin)
+
+  // The proof that the margins are enough begins from these.
+  touchy = touchiness(motif)
+  for (estimate, ink) in large { expect Scale.large.is_close(estimate, ink, touchy) }
+  for (estimate, ink) in small { expect Scale.small.is_close(estimate, ink, touchy) }
+  expect (brush.large_margin, brush.small_margin)
+    == (Scale.large.margin(touchy), Scale.small.margin(touchy))
 }
 
-test "a real plot's errors are within half of their margins, in every palette" {
+test "a real plot's errors are within their slacks and half of their margins, in every palette" {
   var film = Exposure.new(90)
   code = samples.code(each(samples.lace, samples.solid))
   motif.plot(winners.choose([code], 1, 30_000)[0], 1.0, edit film)
@@ -75,7 +81,10 @@ fn random_film(seed: u64, count_range: F64, step_range: F64) -> Exposure {
   film
 }
 
-test "any hits' errors are within half of their margins" (seed: u64, palette: Palette) {
+test "any hits' errors are within their slacks and half of their margins" (
+  seed: u64,
+  palette: Palette,
+) {
   for count_range in [0.0, 6.0, 40.0] {
     for step_range in [0.0, 1e-6, 1e-3, 1.0, 1000.0] {
       expect_safe_margins(random_film(seed, count_range, step_range), palette)
