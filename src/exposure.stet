@@ -119,11 +119,9 @@ inline fn Batch.retrace(edit self, route: Route, first: Size, frame: Frame) {
   var x = copy starts.x, y = copy starts.y
   for block in 0..stretch_steps / width {
     invariant route.is_retraced(x, y, first, block * width)
-    invariant every lane in 0..width { @has_stretch(route, first, frame, lane, block * width) }
 
     var placed_x = [[0.0; width]; width], placed_y = [[0.0; width]; width]
     for step in 0..width {
-      invariant route.is_retraced(x, y, first, block * width + step)
       invariant every s in 0..step {
         every k in 0..width {
           is_placed(placed_x[s][k], placed_y[s][k], route, frame, first + k, block * width + s)

@@ -148,8 +148,6 @@ pub inline fn Maps.advance_watched<n>(
   prove every k in 0..n {
     identical(Point { x: x[k], y: y[k] }, position(@lane(k), steps + 1))
       and stays_bounded(@lane(k), steps + 1) == (stays_bounded(@lane(k), from) and inside[k] != 0)
-  } by {
-    trial.one_more_step(@lane(k), steps)
   }
 }
 

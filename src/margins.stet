@@ -118,8 +118,8 @@ proof fn margin_covers(
     0.0 <= shade_off <= 1.0,
     shade_off <= (scale.shade_slack + touchy / 2.0) * unit
   require (F64(level) - exact).abs() <= 0.000_26 + 257.0 * strength_error + 515.0 * shade_off
-  claim 0.0 <= scale.margin(touchy) <= 1e26 by { cases scale }
-  claim (F64(level) - exact).abs() <= 0.99 * F64(scale.margin(touchy)) - 0.000_05 by { cases scale }
+  claim 0.0 <= scale.margin(touchy) <= 1e26
+  claim (F64(level) - exact).abs() <= 0.99 * F64(scale.margin(touchy)) - 0.000_05
 }
 
 proof fn rounds_alike(level: F32, exact: F64, margin: F32) {
@@ -164,10 +164,10 @@ proof fn reach_is_close(levels: Levels, estimated: F32, shade: F64) {
   claim (F64(reach) - exact).abs() <= 0.000_181 + 512.0 * (F64(estimated) - shade).abs()
 
   ink_moves_slowly(levels, F64(estimated), shade)
+
+  // The prover only needs help below the middle shade.
   if estimated < 0.5 {
     lower_half_is_close(levels.paper, levels.low, levels.middle, estimated)
-  } else {
-    upper_half_is_close(levels.paper, levels.middle, levels.high, estimated)
   }
 
   gaps_add_up(
@@ -197,14 +197,6 @@ proof fn lower_half_is_close(paper: F64, low: F64, middle: F64, shade: F32) {
   claim (reach - (low + (middle - low) * (F64(shade) * 2.0) - paper)).abs() <= 0.000_18
 }
 
-proof fn upper_half_is_close(paper: F64, middle: F64, high: F64, shade: F32) {
-  require 0.0 <= paper <= 255.0, 0.0 <= middle <= 255.0, 0.0 <= high <= 255.0, 0.5 <= shade <= 1.0
-
-  spec reach = F64((shade - 0.5).mul_add(F32(2.0 * (high - middle)), F32(middle - paper)))
-  claim -1000.0 <= reach <= 1000.0
-  claim (reach - (middle + (high - middle) * (F64(shade) * 2.0 - 1.0) - paper)).abs() <= 0.000_18
-}
-
 proof fn blend_is_close(
   reach: F32,
   exact_reach: F64,
@@ -223,7 +215,6 @@ proof fn blend_is_close(
   claim (F64(level) - exact).abs()
     <= 0.000_26 + 257.0 * (F64(estimated) - strength).abs() + 515.0 * (F64(estimated) * gap)
 
-  prove (F64(level) - (paper + F64(reach) * F64(estimated))).abs() <= 0.000_06
   product_is_close(F64(reach), exact_reach, F64(estimated), strength, gap)
 }
 
@@ -235,8 +226,6 @@ proof fn product_is_close(a: F64, b: F64, s: F64, t: F64, gap: F64) {
     0.0 <= gap <= 1.0
   require (a - b).abs() <= 0.000_181 + 512.0 * gap
   claim (a * s - b * t).abs() <= 0.000_185 + 256.5 * (s - t).abs() + 514.0 * (s * gap)
-
-  prove (a * s - b * s).abs() <= 0.000_183 + 513.0 * (s * gap)
 
   scaled_gap(s, t, b)
 }

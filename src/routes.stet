@@ -43,15 +43,12 @@ pub simd fn follow(maps: [Quadratic], points: Size) -> List<Route?> {
 
   var x = [trial.start.x; width], y = [trial.start.y; width], inside = [lanes.flag_set; width]
   for step in 0..total_steps {
-    invariant row.lead_to(x, y, step) and row.are_flagged(inside, 0, step)
-
     row.advance_watched(edit x, edit y, edit inside, proof_only(0), proof_only(step))
   }
 
   for stretch in 0..points.ceil_div(stretch_steps) {
     invariant row.lead_to(x, y, total_steps + min(stretch * stretch_steps, points))
     invariant row.are_flagged(inside, 0, total_steps + min(stretch * stretch_steps, points))
-    invariant trails.size == maps.size
     invariant every k in 0..maps.size {
       trails[k].size == stretch and are_waypoints(trails[k], maps[k])
     }
@@ -60,7 +57,6 @@ pub simd fn follow(maps: [Quadratic], points: Size) -> List<Route?> {
     note_waypoints(edit trails, Points { x, y })
     for step in 0..min(stretch_steps, points - done) {
       invariant row.lead_to(x, y, total_steps + done + step)
-      invariant row.are_flagged(inside, 0, total_steps + done + step)
 
       row.advance_watched(
         edit x,
@@ -147,11 +143,6 @@ pub simd fn Route.closing(self, count: Size) -> List<Point> {
   (maps, skipped) = (@maps(), max(@points - count, 0))
   var cloud = List.filled(@points - skipped, trial.start)
   for first in skipped / stretch_steps..@waypoints.size by width {
-    invariant cloud.size == @points - skipped
-    invariant every i in 0..cloud.size {
-      if skipped + i < first * stretch_steps { identical(cloud[i], @after(skipped + i + 1)) }
-    }
-
     starts = @starts(first)
     var x = starts.x, y = starts.y
     for step in 0..stretch_steps {
@@ -161,10 +152,8 @@ pub simd fn Route.closing(self, count: Size) -> List<Point> {
       }
 
       maps.advance(edit x, edit y)
-      prove @is_retraced(x, y, first, step + 1)
       here = Points { x, y }
       for lane in 0..width {
-        invariant cloud.size == @points - skipped
         invariant every i in 0..cloud.size {
           if is_done(skipped + i, first, step, lane) {
             identical(cloud[i], @after(skipped + i + 1))

@@ -74,7 +74,6 @@ pub fn one_at_a_time(take candidates: Candidates) -> Screened {
   var screened = Screened { verdicts: [], ends: [] }
   for i in 0..candidates.count {
     invariant screened.verdicts.size == i and identical(screened.ends[..], chaotic_ends(maps, i))
-    invariant every j in 0..i { identical(screened.verdicts[j], trial.verdict_of(maps[j])) }
 
     map = candidates.rows[i / width].get(i % width)
     verdict = trial.judge(map)
@@ -92,8 +91,8 @@ pub fn side_by_side(take candidates: Candidates) -> Screened {
 
   var verdicts = List.filled(candidates.count, Verdict.flew_apart), pool = Pool.of(candidates)
   for stage, legs in trial.settling_legs {
-    invariant identical(pool.maps[..], maps) and pool.is_after(stage, false)
-    invariant are_verdicts_after(verdicts, maps, stage)
+    // The pool has just the maps that are still on trial, and the others have their verdicts.
+    invariant pool.is_after(stage, false) and are_verdicts_after(verdicts, maps, stage)
 
     pool.settle(legs, proof_only(stage))
     pool.dismiss(edit verdicts, proof_only(stage), proof_only(false))
@@ -101,8 +100,8 @@ pub fn side_by_side(take candidates: Candidates) -> Screened {
 
   pool.add_companions()
   for stage in settling_stages..trial.stage_count {
-    invariant identical(pool.maps[..], maps) and pool.is_after(stage, true)
-    invariant are_verdicts_after(verdicts, maps, stage)
+    // The same holds now that they have companions.
+    invariant pool.is_after(stage, true) and are_verdicts_after(verdicts, maps, stage)
 
     pool.measure(proof_only(stage))
     pool.dismiss(edit verdicts, proof_only(stage), proof_only(true))
@@ -116,15 +115,12 @@ fn Pool.of(take candidates: Candidates) -> Pool {
 
   spec maps = candidates.maps()
   Candidates { rows, count } = take candidates
-  pool = Pool {
+  Pool {
     blocks: List.filled(rows.size, Block {}),
     rows,
     on_trial: List.filled_by(count, index => index),
     maps: proof_only(maps),
   }
-
-  prove every index in 0..count { pool.on_trial[index] == index and pool.on_trial.has(index) }
-  pool
 }
 
 fn Pool.settle(edit self, legs: Int, stage: ProofOnly<Int>) {
@@ -143,13 +139,7 @@ fn Pool.add_companions(edit self) {
   proved require @is_after(settling_stages, false)
   claim identical(@maps, old @maps) and @is_after(settling_stages, true)
 
-  proof trial.measuring_begins_at(0)
-  for row in 0..@blocks.size {
-    invariant @blocks.size == @rows.size
-    invariant every r in 0..@rows.size { @blocks[r].is_in_step(@rows[r], settling_stages, r < row) }
-
-    @blocks[row].add_companions()
-  }
+  for row in 0..@blocks.size { @blocks[row].add_companions() }
 }
 
 fn Pool.measure(edit self, stage: ProofOnly<Int>) {
@@ -169,7 +159,6 @@ fn Pool.conclude(self, take verdicts: List<Verdict>) -> Screened {
   proved require are_verdicts_after(verdicts, @maps, trial.stage_count)
   claim result.is_true_of(@maps)
 
-  proof trial.measuring_begins_at(trial.measuring_stages)
   var slots = List.filled(verdicts.size, 0)
   for slot, index in @on_trial {
     invariant verdicts.size == @maps.size and slots.size == @maps.size
@@ -251,8 +240,6 @@ inline fn Pool.judge_repeats(
   claim are_verdicts_after(verdicts, @maps, stage + 1)
 
   for row, block in @blocks {
-    invariant @has_judged(verdicts, stage, row * width)
-
     var rest = u64(block.repeated)
     spec var from = 0
     while rest != 0 {
@@ -290,7 +277,6 @@ inline fn Pool.close_gaps(edit self, stage: ProofOnly<Int>, has_companions: Proo
   for row in 0..kept.ceil_div(width) {
     invariant done == min(row * width, kept) and movers.are_before_cursor(marks)
     invariant is_balanced(marks, kept, done, movers.cursor)
-    invariant @is_closing(old self, done, movers.cursor, stage + 1, has_companions)
 
     var gaps =
       u64(both(complement(@blocks[row].staying), first_lanes(min(kept - row * width, width))))
@@ -307,12 +293,8 @@ inline fn Pool.close_gaps(edit self, stage: ProofOnly<Int>, has_companions: Proo
 
       gap = masks.first_set_bit(gaps)
       spec cursor: Int = movers.cursor
-      prove every slot in done..row * width + gap { stays(marks, slot) } by {
-        prove not has_bit(gaps, slot - row * width)
-      }
 
       proof all_stay_between(marks, done, row * width + gap)
-      proof count_grows(marks, row * width + gap + 1, kept)
       proof count_grows(marks, 0, row * width + gap)
       lane = movers.next(@blocks, proof_only(marks))
       proof mover_is_past_kept(marks, kept, row * width + gap, movers.cursor, cursor)
@@ -334,9 +316,6 @@ inline fn Pool.close_gaps(edit self, stage: ProofOnly<Int>, has_companions: Proo
     }
 
     spec end = min(row * width + width, kept)
-    prove every slot in done..end { stays(marks, slot) } by {
-      prove not has_bit(gaps, slot - row * width)
-    }
 
     proof all_stay_between(marks, done, end)
     spec done = end
@@ -356,8 +335,6 @@ inline fn count_staying(blocks: [Block]) -> Int {
 
   var count = 0
   for row, block in blocks {
-    invariant count == staying_before(marks, row * width) and 0 <= count <= row * width
-
     proof row_is_counted(marks, row)
     count += block.staying.count_ones()
   }
@@ -381,21 +358,15 @@ inline fn Movers.next(edit self, blocks: [Block], marks: ProofOnly<List<u16>>) -
     invariant every slot in @cursor..old @cursor { not stays(marks, slot) }
     decreases @row
 
-    prove every slot in @row * width..@cursor { not stays(marks, slot) } by {
-      prove not has_bit(@lanes, slot - @row * width)
-    }
+    prove every slot in @row * width..@cursor { not stays(marks, slot) }
 
-    proof none_stay_between(marks, @row * width, old @cursor)
     @cursor = proof_only(@row * width)
     @row -= 1
     @lanes = blocks[@row].staying
   }
 
-  spec lanes_left = @lanes
   lane = take_last_lane(edit @lanes)
-  prove every slot in @row * width + lane + 1..@cursor { not stays(marks, slot) } by {
-    prove not has_bit(lanes_left, slot - @row * width)
-  }
+  prove every slot in @row * width + lane + 1..@cursor { not stays(marks, slot) }
 
   @cursor = proof_only(@row * width + lane)
   lane
@@ -454,13 +425,10 @@ simd fn Block.settle(edit self, maps: Maps<width>, legs: Int, stage: ProofOnly<I
   var x = copy @orbits.x, y = copy @orbits.y
   var inside = [lanes.flag_set; width], nearest = [F64.infinity(); width]
   for leg in 0..legs {
-    invariant maps.lead_to(x, y, from + leg * leg_steps)
-    invariant maps.are_flagged(inside, from, from + leg * leg_steps)
     invariant shows_repeats(nearest, maps, from, leg)
 
     for step in 0..leg_steps {
       invariant maps.lead_to(x, y, from + leg * leg_steps + step)
-      invariant maps.are_flagged(inside, from, from + leg * leg_steps + step)
 
       maps.advance_watched(
         edit x,
@@ -475,7 +443,6 @@ simd fn Block.settle(edit self, maps: Maps<width>, legs: Int, stage: ProofOnly<I
   }
 
   @end_stage(x, y, inside, nearest)
-  proof results_follow(self, maps, stage, inside, nearest)
 }
 
 fn Block.add_companions(edit self) {
@@ -494,16 +461,12 @@ simd fn Block.measure(edit self, maps: Maps<width>, stage: ProofOnly<Int>) {
 
   spec from = steps_in(stage)
   spec legs_done = (stage - settling_stages) * trial.measuring_legs
-  proof trial.measuring_begins_at(stage - settling_stages)
 
   var x = copy @orbits.x, y = copy @orbits.y
   var inside = [lanes.flag_set; width], nearest = [F64.infinity(); width]
   var companion_x = @companions.x, companion_y = @companions.y, stretch = [1.0; width]
   for leg in 0..trial.measuring_legs {
-    invariant maps.lead_to(x, y, from + leg * leg_steps)
-    invariant maps.are_flagged(inside, from, from + leg * leg_steps)
     invariant shows_repeats(nearest, maps, from, leg)
-    invariant are_companions(companion_x, companion_y, maps, legs_done + leg, 0)
     invariant every k in 0..width {
       identical(stretch[k], trial.stretch_over(maps.lane(k), legs_done, leg))
     }

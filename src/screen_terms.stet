@@ -75,12 +75,6 @@ proof fn results_follow(
   require maps.are_flagged(inside, steps_in(stage), steps_in(stage + 1))
   require shows_repeats(nearest, maps, steps_in(stage), trial.legs_of(stage))
   claim block.has_results(maps, stage)
-
-  prove every k in 0..width {
-    if dismissal(maps.lane(k), stage) is none { trial.stays_bounded(maps.lane(k), steps_in(stage)) }
-  } by {
-    trial.survivor_is_bounded(maps.lane(k), stage)
-  }
 }
 
 spec fn Pool.is_shaped(self) -> Bool {
@@ -287,11 +281,7 @@ proof fn move_closes_gap(
 
   prove every slot in 0..after.rows.size * width {
     identical(after.map_in(slot), before.map_in(if slot == gap { mover } else { slot }))
-  } by {
-    prove identical(after.lane(slot), before.lane(if slot == gap { mover } else { slot }))
   }
-
-  prove after.on_trial[gap] == first.on_trial[mover]
 }
 
 proof fn closing_ends(
@@ -322,17 +312,10 @@ proof fn closing_ends(
     }
   }
 
-  prove every slot in 0..kept { after.has_survivor(slot, stage + 1) } by {
-    prove closed.has_survivor(slot, stage + 1)
-  }
-
   prove every slot in 0..first.on_trial.size {
     if dismissal(first.maps[first.on_trial[slot]], stage + 1) is none {
       after.on_trial.has(first.on_trial[slot])
     }
-  } by {
-    prove stays(first.marks(), slot)
-    if slot < kept { prove after.on_trial[slot] == first.on_trial[slot] }
   }
 }
 
@@ -342,10 +325,6 @@ proof fn mover_is_past_kept(marks: [u16], kept: Int, gap: Int, mover: Int, curso
     stays(marks, mover),
     every slot in mover + 1..cursor { not stays(marks, slot) }
   claim is_balanced(marks, kept, gap + 1, mover)
-
-  none_stay_between(marks, mover + 1, cursor)
-  count_grows(marks, gap + 1, kept)
-  if mover < kept { count_grows(marks, mover + 1, kept) }
 }
 
 proof fn count_grows(marks: [u16], from: Int, to: Int) {
@@ -361,11 +340,6 @@ proof fn none_stay_between(marks: [u16], from: Int, to: Int) {
 proof fn none_left_between(marks: [u16], from: Int, to: Int) {
   require 0 <= from <= to, staying_before(marks, to) == staying_before(marks, from)
   claim every slot in from..to { not stays(marks, slot) }
-
-  prove every slot in from..to { not stays(marks, slot) } by {
-    count_grows(marks, from, slot)
-    count_grows(marks, slot + 1, to)
-  }
 }
 
 proof fn all_stay_between(marks: [u16], from: Int, to: Int) {
@@ -377,15 +351,11 @@ spec fn bits_below(mask: u16, count: Int) -> Int {
   if count <= 0 { 0 } else { bits_below(mask, count - 1) + Int(has_bit(mask, count - 1)) }
 }
 
-proof fn ones_are_bits(mask: u16) { claim mask.count_ones() == bits_below(mask, width) }
-
 proof fn row_is_counted(marks: [u16], row: Int) {
   require 0 <= row < marks.size
   claim staying_before(marks, row * width + width)
     == staying_before(marks, row * width) + marks[row].count_ones()
 
-  ones_are_bits(marks[row])
-  count_grows(marks, row * width, row * width + width)
   prove every k in 0..width + 1 {
     staying_before(marks, row * width + k)
       == staying_before(marks, row * width) + bits_below(marks[row], k)

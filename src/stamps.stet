@@ -83,8 +83,6 @@ fn paint_strip(motif: Motif, palette: Palette, top: Size, bottom: Size) -> Strip
   var strip = Strip {}, pixels = List.filled(room, u32(0))
   var strengths = List.filled(room, F32(0)), shades = List.filled(room, F32(0))
   for y in top..bottom {
-    invariant strip.large.size == y - top and fit_within(strip.large, side)
-
     brush.estimate_large(motif, y, edit pixels, edit strengths, edit shades)
     settle(edit pixels, side, x => palette.over(palette.bare(), motif.ink(x, y)))
     strip.large.push(trimmed(pixels[..side]))

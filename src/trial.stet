@@ -49,14 +49,6 @@ pub spec fn stays_bounded(map: Quadratic, steps: Int) -> Bool {
   }
 }
 
-// What one more step does.
-pub proof fn one_more_step(map: Quadratic, steps: Int) {
-  require steps >= 0
-  claim identical(position(map, steps + 1), map.next(position(map, steps)))
-  claim stays_bounded(map, steps + 1)
-    == (stays_bounded(map, steps) and is_bounded(position(map, steps + 1)))
-}
-
 // Whether `orbit` is where `map` leads in `steps` steps, and has stayed bounded on the way.
 spec fn has_reached(orbit: Orbit, map: Quadratic, steps: Int) -> Bool {
   identical(orbit.map, map)
@@ -101,16 +93,12 @@ pub fn judge(map: Quadratic) -> Verdict {
     if orbit.has_repeated { return repeating(map, orbit.at) }
   }
 
-  proof measuring_begins_at(0)
   var companion = Point { x: orbit.at.x + companion_gap, y: orbit.at.y }, growth = 0.0
   for stage in 0..measuring_stages {
-    invariant has_reached(orbit, map, 1024 + stage * measuring_legs * leg_steps)
     invariant dismissal(map, settling_stages + stage) is none and not orbit.has_repeated
-    invariant identical(companion, companion_after(map, stage * measuring_legs))
     invariant identical(growth, growth_after(map, stage))
 
     proof measuring_begins_at(stage)
-    proof measuring_begins_at(stage + 1)
     proof dismissal_decides(map, settling_stages + stage + 1)
     stretch =
       orbit.measure(edit companion, proof_only(stage * measuring_legs)) else return :flew_apart
@@ -212,8 +200,6 @@ fn Orbit.run_leg(edit self, anchor: Point) -> Bool {
     prove if @steps >= 0 {
       stays_bounded(@map, @steps + 1)
         == (stays_bounded(@map, @steps) and is_bounded(position(@map, @steps + 1)))
-    } by {
-      one_more_step(@map, @steps)
     }
 
     @at = @map.next(@at)

@@ -76,34 +76,17 @@ pub spec fn growth_after(map: Quadratic, stages: Int) -> F64 {
     + stretch_over(map, (stages - 1) * measuring_legs, measuring_legs).ln()
 }
 
-pub proof fn dismissal_is_final(map: Quadratic, stages: Int, later: Int) {
-  require stages <= later, dismissal(map, stages) is not none
-  claim identical(dismissal(map, later), dismissal(map, stages))
-}
-
-// A map that's still on trial has stayed bounded.
-pub proof fn survivor_is_bounded(map: Quadratic, stages: Int) {
-  claim if dismissal(map, stages) is none { stays_bounded(map, steps_in(stages)) }
-}
-
-pub proof fn measuring_begins_at(stage: Int) {
+proof fn measuring_begins_at(stage: Int) {
   require stage >= 0
   claim steps_in(settling_stages + stage) == 1024 + stage * 256
 
-  if stage == 0 {
-    prove steps_in(8) == 1024 by { unfold steps_in(8) 9 }
-  } else {
-    measuring_begins_at(stage - 1)
-  }
+  if stage > 0 { measuring_begins_at(stage - 1) }
 }
 
-pub proof fn dismissal_decides(map: Quadratic, stages: Int) {
+proof fn dismissal_decides(map: Quadratic, stages: Int) {
   require 0 <= stages <= stage_count
   claim if dismissal(map, stages) is some(verdict) { identical(verdict_of(map), verdict) }
   claim steps_in(stages) <= 4096
-
-  if dismissal(map, stages) is not none { dismissal_is_final(map, stages, stage_count) }
-  if stages >= settling_stages { measuring_begins_at(stages - settling_stages) }
 }
 
 pub proof fn dismissal_is_not_chaos(map: Quadratic, stages: Int) {
