@@ -33,3 +33,40 @@ test "maps that are made in lanes have their codes' coefficients" (drawn: [Numbe
     expect rows[i / width].get(i % width) == Code.numbered(number).map()
   }
 }
+
+// The proof of the screen begins at maps in lanes and ends at their verdicts. This covers the rest.
+test "a search finds what judging each drawn code alone would" (seed: u64) {
+  var plain = Findings {}
+  for batch, size in [batch_size, 300] {
+    var rng = random.stream(seed, batch)
+    for _ in 0..size {
+      code = samples.random_code(edit rng)
+      match trial.judge(code.map()) {
+        :flew_apart => plain.flew_apart += 1
+        :point => plain.points += 1
+        :cycle => plain.cycles += 1
+        :orderly => plain.orderly += 1
+        :chaotic(exponent) =>
+          plain.chaotic.push(Find { code, exponent, end: trial.end_of(code.map()) })
+      }
+    }
+  }
+
+  expect run(seed, batch_size + 300, check: false) == plain
+}
+
+// A quotient's rounding is likeliest to matter when the digits below it are all lowest or highest.
+test "every digit is made right in lanes, in every place, between extreme digits" {
+  for place in 0..12 {
+    unit = 25.pow(place)
+    for above in [0, 25.pow(12) - 25 * unit] {
+      for below in [0, unit - 1] {
+        numbers = List.filled_by(25, digit => Number(above + digit * unit + below))
+        rows = candidates_of(numbers).rows
+        for i, number in numbers {
+          expect rows[i / width].get(i % width) == Code.numbered(number).map()
+        }
+      }
+    }
+  }
+}
