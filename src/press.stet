@@ -12,6 +12,7 @@ import ./png { Image }
 import ./rota { Rota }
 import ./sheets { Sheet }
 
+// allow(slow-guard): `add_tile` looks through the drafts, of which there are only a few.
 locked port Jobs = Rota {
   next_job,
   has_begun_every_plot,
@@ -49,7 +50,8 @@ pub fn print(designs: [Sheet], folder: Path, core_count: Size, take films: List<
 
   // A signal would end the program at once, and leave the savers' unfinished files behind.
   (_, received) = sockets.until_signal([:int, :term, :hup], grace, () => {
-    run_threads(designs, folder, core_count, films) catch e {
+    // The films are moved out, since a closure would otherwise copy them.
+    run_threads(designs, folder, core_count, replace(edit films, [])) catch e {
       if not tasks.is_canceled() { fail e }
     }
   })
