@@ -48,21 +48,48 @@ With AVX2 alone they take about 0.11 s and 0.7 s. Nearly a quarter of an ordinar
 following the winners' orbits, which more cores can't shorten, since each step needs the last.
 
 ## What's proved, and what isn't
+The proofs are about calls that return. They take the plain step, `Quadratic.next`, as the meaning
+of a map, and "bounded" means within 1,000 of the origin on both axes.
+
 Proved:
-- The plain trial only calls a map chaotic if all 4,096 steps stayed within 1,000 of the origin on
-  both axes, and its estimate is above 0.01. It only says that a map flew apart if a step didn't.
-- Every winner has that chaotic verdict, and no map wins twice in a run. The verdict is checked on
-  every run: each winner takes the plain trial again, and the program stops if it doesn't pass.
+- **The screen gives exactly the plain trial's verdicts,** down to each exponent's last bit, for any
+  maps in any number. Each verdict depends on its own map alone (src/verdicts.stet), so a runaway
+  never disturbs another. The proof begins at maps in lanes, and ends at their verdicts.
+- A map is only called chaotic if all 4,096 steps of its trial stayed bounded, and its estimate is
+  above 0.01. It's only said to have flown apart if a step didn't.
+- **A winner's route is its own map's orbit,** which stays bounded from its first step to the last
+  one plotted. A map is only refused a route if it really leaves the bounds. The points that a plot
+  retraces are the route's own, and the proof ends where they're added to cells.
+- No map wins twice in a run, and each sheet is designed from its own winner.
+- Films, stamps and tiles have the sizes that their users need, and drawing a tile's row never
+  panics. The press is only given tiles of one size, and films that fit them.
+- The press's rota hands out each plot once and in order, counts no more sheets saved than tiled or
+  tiled than handed out, and limits those under way. It never sends a renderer away while a job is
+  still to come. That the threads use it rightly, and all finish, is only tested.
+- The color margins are wide enough (src/margins.stet). If an ink's estimated strength and shade
+  are within their slacks, a channel that's trusted rounds as the exact one does, in any palette.
+
+Checked on every run, and proved only because of that:
+- Each winner takes the plain trial again, from its code. The program stops if it isn't chaotic.
+- A winner's last 65,536 points are sketched, and it's passed over if they mark too few cells. That
+  those are its last points is proved. That the sketch tells a good sheet from a bare one is only
+  tested.
+- The program stops if a thread gives the rota a tile that it doesn't expect or ends another
+  sheet's turn, or if a film doesn't fit its sheet.
 
 Only tested:
-- The screen gives exactly the plain trial's verdicts, down to each exponent's last bit, even beside
-  runaways. `--check` compares the two on every candidate of your own run.
+- A seed's codes become the right maps in lanes, and each verdict is counted for its own code.
+  `--check` compares every verdict of your own run with the plain trial of its code.
 - The estimate really is the Lyapunov exponent. It's compared with known values, and with one from
   the map's derivative. Telling points from loops is also only tested.
-- Ranking, plotting, coloring and compressing give exactly what their plain versions in the tests
-  do. For colors, that rests on a bound on the rounding errors, which was worked out by hand.
-- The same seed gives the same bytes, on one core or several.
-- A sheet shows its own winner, isn't nearly bare, and is a valid PNG of its paper's size.
+- Every map that's fit to print gets its turn to win, in the order of its rank.
+- Ranking, adding up a plot, coloring and compressing give exactly what their plain versions in the
+  tests do.
+- Inks are estimated within their slacks, which were worked out by hand. The tests measure that, and
+  that each channel's real error is at most half of its margin.
+- The same seed gives the same bytes, on one core or several. Other paper gets the same maps, and
+  the same pixels as far as it reaches.
+- A sheet isn't nearly bare, and is a valid PNG of its paper's size.
 - Sheets are saved and reported in order, and a sheet's name never holds part of one. A failed
   write, a closed pipe, Ctrl-C, SIGTERM or SIGHUP leaves no unfinished file either.
 
