@@ -143,6 +143,11 @@ pub simd fn Route.closing(self, count: Size) -> List<Point> {
   (maps, skipped) = (@maps(), max(@points - count, 0))
   var cloud = List.filled(@points - skipped, trial.start)
   for first in skipped / stretch_steps..@waypoints.size by width {
+    // The stretches before `first` are done.
+    invariant cloud.size == @points - skipped and every i in 0..cloud.size {
+      if skipped + i < first * stretch_steps { identical(cloud[i], @after(skipped + i + 1)) }
+    }
+
     starts = @starts(first)
     var x = starts.x, y = starts.y
     for step in 0..stretch_steps {
@@ -152,6 +157,9 @@ pub simd fn Route.closing(self, count: Size) -> List<Point> {
       }
 
       maps.advance(edit x, edit y)
+
+      // Every lane is a step further along its stretch.
+      prove @is_retraced(x, y, first, step + 1)
       here = Points { x, y }
       for lane in 0..width {
         invariant every i in 0..cloud.size {
