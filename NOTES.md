@@ -29,5 +29,6 @@
 - If the report's reader goes away, as with `| head`, the run stops quietly with exit code 141.
 - Ctrl-C, SIGTERM or SIGHUP stops the run once its unfinished files are removed, and it then ends by
   that signal. The last sheet that was saved may not have been reported.
-- The output folder is made if it's missing. A file of the same name, which means the same seed, map
-  and paper, is replaced.
+- The output folder is made if it's missing, and may be a link or lie beyond one.
+- A file of the same name, which means the same seed, map and paper, is replaced. A link of that
+  name is left alone, and that sheet can't be saved.
