@@ -1,19 +1,86 @@
 #!/usr/bin/env python3
-# Stops the built program while nobody is reading its report.
+# Wherever the report is held up, a signal still ends the built program quietly, with whole sheets.
+# A run that didn't stop by itself would say on standard error that its grace period ran out.
+import contextlib
+import itertools
 import os
+import re
+import select
+import shutil
 import signal
 import subprocess
 import termios
 import time
+from pathlib import Path
 
-screen, terminal = os.openpty()
-with subprocess.Popen([os.environ["PROGRAM"], "--out", "paper", "--seed", "1", "-n", "200"],
-                      stdout=terminal, stderr=subprocess.PIPE) as run:
-    printed = b""
-    while b".png: " not in printed:
-        printed += os.read(screen, 4096)
-    termios.tcflow(terminal, termios.TCOOFF)  # This is what Ctrl-S does.
-    time.sleep(1)
-    run.send_signal(signal.SIGTERM)
-    errors = run.stderr.read()
-    assert (errors, run.wait()) == (b"", -signal.SIGTERM), errors
+SIGNALS = (signal.SIGINT, signal.SIGTERM, signal.SIGHUP)
+
+
+def fill_pipe(writer):
+    """Leaves it as a pager that isn't scrolled does. The program's own end of it still blocks."""
+    other = os.open(f"/proc/self/fd/{writer}", os.O_WRONLY | os.O_NONBLOCK)
+    with contextlib.suppress(BlockingIOError):
+        while True:
+            os.write(other, b"\n")
+    os.close(other)
+
+
+def pause_terminal(writer):
+    """This is what Ctrl-S does."""
+    termios.tcflow(writer, termios.TCOOFF)
+
+
+def heed_signals():
+    """Whatever started this script may have had them ignored."""
+    for each in SIGNALS:
+        signal.signal(each, signal.SIG_DFL)
+
+
+def names():
+    return set(os.listdir("paper")) if os.path.isdir("paper") else set()
+
+
+def wait_for_standstill():
+    before = None
+    while before != names():
+        before = names()
+        time.sleep(0.5)
+
+
+def check(connect, hold_up, lines_first, sent):
+    reader, writer = connect()
+    if lines_first == 0:
+        hold_up(writer)
+
+    command = [os.environ["PROGRAM"], "--out", "paper", "--seed", "1", "-n", "200"]
+    with subprocess.Popen(command, stdout=writer, stderr=subprocess.PIPE,
+                          preexec_fn=heed_signals) as run:
+        printed = b""
+        while printed.count(b"\n") < lines_first:
+            printed += os.read(reader, 4096)
+        hold_up(writer)
+        wait_for_standstill()
+        run.send_signal(sent)
+        ending = (run.stderr.read(), run.wait())
+        assert ending == (b"", -sent), (hold_up.__name__, lines_first, sent, ending)
+
+    while select.select([reader], [], [], 0)[0]:
+        printed += os.read(reader, 1 << 16)
+    reported = set(re.findall(r"(wrap-\S+\.png): ", printed.decode()))
+    assert reported <= names() and len(names() - reported) <= 1, (reported, names())
+    for name in names():
+        assert name.startswith("wrap-1-"), name
+        assert Path("paper", name).read_bytes().endswith(b"IEND\xaeB`\x82"), name
+
+    shutil.rmtree("paper", ignore_errors=True)
+    os.close(reader)
+    os.close(writer)
+
+
+outputs = [(os.openpty, pause_terminal)]
+if os.path.isdir("/proc/self/fd"):
+    outputs.append((os.pipe, fill_pipe))
+
+# It's held up before anything is printed, around the search's line, and among the sheets.
+for (connect, hold_up), lines_first, sent in itertools.product(outputs, [0, 1, 2, 4], SIGNALS):
+    check(connect, hold_up, lines_first, sent)
