@@ -48,6 +48,9 @@ pub fn print(designs: [Sheet], folder: Path, core_count: Size, take films: List<
 
   if designs.is_empty() { return }
 
+  // Other threads print next. This can block, so it's done while a signal still ends the program.
+  _ = Stdout.flush()
+
   // A signal would end the program at once, and leave the savers' unfinished files behind.
   (_, received) = sockets.until_signal([:int, :term, :hup], grace, () => {
     // The films are moved out, since a closure would otherwise copy them.
@@ -62,7 +65,6 @@ pub fn print(designs: [Sheet], folder: Path, core_count: Size, take films: List<
 fn run_threads(designs: [Sheet], folder: Path, core_count: Size, take films: List<Exposure>) {
   renderers = min(core_count, most_threads - most_savers)
   savers = min(designs.size, most_savers)
-  _ = Stdout.flush()  // Other threads print next.
   with Jobs = Rota.new(designs.size, renderers, films) {
     cores.each(renderers + savers, thread => {
       if thread < renderers {
@@ -119,9 +121,11 @@ fn save_some(designs: [Sheet], first: Size, folder: Path) {
 pub type ReaderLeft {}
 
 // A print to a closed pipe would end the program at once, and leave the other savers' files behind.
+// One that nobody is reading would block, and couldn't be canceled.
 fn report(line: Str) {
   io.write_stdout("{line}\n") catch e {
     if e.reason is :closed { fail ReaderLeft {} }
+    if e.reason is :canceled { fail e }
     Console.print(line)  // If this is lost too, the program says so as it ends.
     _ = Stdout.flush()
   }
