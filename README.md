@@ -16,7 +16,8 @@ The second run prints:
     wrap-1-INSLBPKXPQTN-a3.png: map INSLBPKXPQTN, exponent 0.102, peony
 
 `--help` lists the options. The exit code is 1 if too few maps were fit to print, 2 for a bad
-option, 3 if the sheets can't be saved, and 4 if `--check` finds that the two screens disagree.
+option, 3 if the sheets can't be saved, and 4 if `--check` finds that the two screens disagree. If
+only the report can't be written, the sheets are still saved, and the code is 101.
 
 ## How it works
 A map is x' = a₀ + a₁x + a₂x² + a₃xy + a₄y + a₅y², and y' is the same with a₆ to a₁₁. Its name gives
@@ -56,18 +57,22 @@ Proved:
   maps in any number. Each verdict depends on its own map alone (src/verdicts.stet), so a runaway
   never disturbs another. The proof begins at maps in lanes, and ends at their verdicts.
 - A map is only called chaotic if all 4,096 steps of its trial stayed bounded, and its estimate is
-  above 0.01. It's only said to have flown apart if a step didn't.
-- **A winner's route is its own map's orbit,** which stays bounded from its first step to the last
-  one plotted. A map is only refused a route if it really leaves the bounds. The points that a plot
-  retraces are the route's own, and the proof ends where they're added to cells.
-- No map wins twice in a run, and each sheet is designed from its own winner.
+  above 0.01. It's only said to have flown apart if a step didn't. That the maps which deserve it
+  are called chaotic is only tested.
+- **A winner's route is its own map's orbit,** which stays bounded from its first step to its last.
+  A map is only refused a route if it really leaves the bounds. Each stretch that a plot retraces
+  has the route's own points. That a plot takes every stretch once, and stops at the route's end, is
+  only tested.
+- No code wins twice in a run, and each sheet is designed from its own winner.
 - Films, stamps and tiles have the sizes that their users need, and drawing a tile's row never
   panics. The press is only given tiles of one size, and films that fit them.
 - The press's rota hands out each plot once and in order, counts no more sheets saved than tiled or
-  tiled than handed out, and limits those under way. It never sends a renderer away while a job is
-  still to come. That the threads use it rightly, and all finish, is only tested.
+  tiled than handed out, and limits those under way. It sends no renderer away until every sheet is
+  tiled. That each piece of a sheet is encoded once, and that the threads use the rota rightly and
+  all finish, is only tested.
 - The color margins are wide enough (src/margins.stet). If an ink's estimated strength and shade
   are within their slacks, a channel that's trusted rounds as the exact one does, in any palette.
+  That the coloring applies those margins is only tested.
 
 Checked on every run, and proved only because of that:
 - Each winner takes the plain trial again, from its code. The program stops if it isn't chaotic.
@@ -78,6 +83,7 @@ Checked on every run, and proved only because of that:
   sheet's turn, or if a film doesn't fit its sheet.
 
 Only tested:
+- A code's letters stand for the right coefficients, so different codes are different maps.
 - A seed's codes become the right maps in lanes, and each verdict is counted for its own code.
   `--check` compares every verdict of your own run with the plain trial of its code.
 - The estimate really is the Lyapunov exponent. It's compared with known values, and with one from
@@ -90,10 +96,12 @@ Only tested:
 - The same seed gives the same bytes, on one core or several. Other paper gets the same maps, and
   the same pixels as far as it reaches.
 - A sheet isn't nearly bare, and is a valid PNG of its paper's size.
+- Sheets go in the folder that you name, even through a link, and nowhere else.
+- Ctrl-C, SIGTERM or SIGHUP stops a run even while nobody is reading its report.
 - Sheets are saved and reported in order, and a sheet's name never holds part of one. A failed
   write, a closed pipe, Ctrl-C, SIGTERM or SIGHUP leaves no unfinished file either.
 
-That last promise stops where the program can't clean up: at `kill -9`, Ctrl-\, a second Ctrl-C, a
-crash or a power cut, or on a disk that refuses the removal or stalls for five seconds after a
-signal. A run may then leave up to three hidden files named `.wrap-….saving~`, of several megabytes
-each. No later run removes them, and they're safe to delete.
+That last promise doesn't cover any other signal, such as `kill -9` or Ctrl-\, a second Ctrl-C, a
+crash or a power cut, or a disk that refuses the removal or stalls for five seconds after a signal.
+A run may then leave up to three hidden files named `.wrap-….saving~`, of several megabytes each. No
+later run removes them, and they're safe to delete.
