@@ -5,6 +5,13 @@
   as positive. A closed curve has a true exponent of 0, and its estimate is often a hair above
   that. So an orbit has to stay within 1,000 of the origin on both axes, and its exponent has to be
   above 0.01.
+- Should a longer search be able to replace a sheet with a different one? A map's colors and angle
+  go by its rank, and `--candidates` isn't in the file's name. So `--seed 1` saves PEJNXDKDMTWD in
+  aurora, and `--seed 1 --candidates 200000` then saves it in holly over that, with no warning. The
+  first command brings it back. Putting the count in the name would keep both, but rename sheets.
+- Should a run remove the hidden files that a killed run left? It doesn't, since they may belong to
+  another run that's still saving in that folder. Ctrl-\ could clean up as Ctrl-C does, but is left
+  as the way to quit at once.
 
 ## Rules that must always hold
 1. The same seed gives me the same sheets, byte for byte.
