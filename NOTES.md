@@ -1,27 +1,27 @@
 # Notes
 
 ## Open questions about the spec
-- The spec doesn't say how large "bounded" is, or how far above zero an estimate must be to count
-  as positive. A closed curve has a true exponent of 0, and its estimate is often a hair above
-  that. So an orbit has to stay within 1,000 of the origin on both axes, and its exponent has to be
-  above 0.01.
-- Should a longer search be able to replace a sheet with a different one? A map's colors and angle
-  go by its rank, and `--candidates` isn't in the file's name. So `--seed 1` saves PEJNXDKDMTWD in
-  aurora, and `--seed 1 --candidates 200000` then saves it in holly over that, with no warning. The
-  first command brings it back. Putting the count in the name would keep both, but rename sheets.
-- Should a run remove the hidden files that a killed run left? It doesn't, since they may belong to
-  another run that's still saving in that folder. Ctrl-\ could clean up as Ctrl-C does, but is left
-  as the way to quit at once.
+- Should the grid allow for the rim that a printer can't reach along its outer edges? The ticket's
+  formula doesn't, so neither does the program. `--box 159x110x20` has a 290 x 209 mm cut on one A4
+  page, and that cut takes in some of the white rim unless it's printed borderless.
 
 ## Rules that must always hold
 1. The same seed gives me the same sheets, byte for byte.
 2. Screening maps side by side gives exactly the verdicts of screening them one at a time. A
    runaway map never disturbs those beside it.
 3. Every map on my paper stayed bounded and had a positive estimated exponent during its trial.
+   Bounded means within 1,000 of the origin on both axes, and positive means above 0.01.
 4. I never get a blank sheet, or one with a few dots, because a map flew apart or settled down
    after its trial.
-5. No two sheets of a run show the same map.
+5. No two sheets or presents of a run show the same map. Only the pages of one present share one.
 6. Every sheet opens in an ordinary viewer, and prints at its paper's size.
+7. A present's pages cover its cut, and join with no seam: a shared strip is the same on both pages,
+   pixel for pixel.
+8. A box's pages never depend on the other boxes' sizes.
+9. Without `--box`, every run's report and sheets are as they were before there were boxes, byte for
+   byte, and no slower.
+
+What these rules and those below say of a sheet holds for each of a present's pages too.
 
 ## Other rules
 - A seed's sheets also depend on `--candidates`, since a longer search may find better maps. Asking
@@ -29,13 +29,25 @@
 - "Settled into a loop" counts exact cycles, and also bounded orbits whose exponent is too low.
 - Exponents are in natural logarithms per step.
 - A plot is stretched to spread evenly, and then turned, so it isn't in the map's own proportions.
-- The pattern repeats every four inches, and is cut off at the paper's edges.
+- A plain sheet's pattern repeats every four inches, and is cut off at the paper's edges.
+- Each box takes one sheet's place, and gets the map, colors and angle that the sheet would. At a
+  4 inch repeat, its first page has exactly that sheet's pixels.
+- A box's sides may have leading zeros, which the report and the file names leave out.
+- A box gets the grid with the fewest pages, and on a tie, the fewest across.
+- A badly written box, `--box` with `--sheets` and a box of more than 64 pages are refused before
+  any report, file or folder is made. The last names a larger paper that would do, or says that none
+  would.
 - No palette is used twice until all ten have been.
-- If too few maps are fit to print, the sheets for those that are still get saved.
-- Sheets are saved and reported in the order of their rank. If one can't be saved, no later one is.
+- If too few maps are fit to print, the sheets for those that are still get saved. The earliest
+  boxes get all their pages, the rest get no line, and "only made 1 of 2" counts boxes.
+- Sheets are saved and reported in the order of their rank, and a box's pages row by row from the
+  top left. If one can't be saved, no later one is.
+- A box's line is printed with its first page's, so there's none if that page can't be saved.
 - If the report's reader goes away, as with `| head`, the run stops quietly with exit code 141.
 - Ctrl-C, SIGTERM or SIGHUP stops the run once its unfinished files are removed, and it then ends by
   that signal. The last sheet that was saved may not have been reported.
+- No run removes another's hidden files, even those that a killed run left.
 - The output folder is made if it's missing, and may be a link or lie beyond one.
-- A file of the same name, which means the same seed, map and paper, is replaced. A link of that
-  name is left alone, and that sheet can't be saved.
+- A file of the same name, which means the same seed, map and paper, and any box and page, is
+  replaced. A longer search may so replace it with the same map in other colors, or at another
+  angle. A link of that name is left alone, and that sheet can't be saved.
