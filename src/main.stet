@@ -5,10 +5,11 @@ import io
 import parallel
 import unix
 import ./looks
+import ./papers { Paper }
 import ./press
 import ./quadratic { Code }
 import ./search
-import ./sheets { Paper }
+import ./sheets
 import ./winners
 
 const points_per_sheet = 4_000_000

@@ -4,21 +4,12 @@ import random
 import ./exposure { Exposure }
 import ./motif { Motif }
 import ./palettes { Palette }
+import ./papers { Paper, dots_per_inch }
 import ./pattern { Tile }
 import ./png
 import ./winners { Winner }
 
-const dots_per_inch: u16 = 300
 const full_tile_side = 1200
-
-// The sizes are in dots.
-pub table Paper | width: png.Length | height: png.Length {
-  a4            | 2480              | 3508
-  a3            | 3508              | 4961
-  a2            | 4961              | 7016
-  letter        | 2550              | 3300
-  tabloid       | 3300              | 5100
-}
 
 pub data Sheet {
   seed: u64,
