@@ -20,8 +20,19 @@ pub type Exposure { pub readonly side: Side, sums: List<F32> }
 pub fn Exposure.new(side: Side) -> Exposure {
   claim result.side == side
 
-  Exposure { side, sums: List.filled(2 * (side * side + side + 16), F32(0)) }
+  Exposure { side, sums: List.filled(sum_count(side), F32(0)) }
 }
+
+// Keeps the memory, and leaves the sums for `expose` to replace.
+pub fn Exposure.resize(edit self, side: Side) {
+  claim @side == side
+
+  @side = side
+  @sums.truncate(sum_count(side))
+  @sums.grow_to(sum_count(side), 0.0)
+}
+
+fn sum_count(side: Side) -> Size { 2 * (side * side + side + 16) }
 
 // The system only provides memory when it's first written to, which takes a while.
 pub fn Exposure.touch_pages(edit self) {

@@ -40,12 +40,6 @@ pub data Interrupted { signal: unix.SignalKind }
 
 // `films` are used before any new ones are made.
 pub fn print(designs: [Sheet], folder: Path, core_count: Size, take films: List<Exposure>) {
-  // Any film may be used for any sheet.
-  proved require every sheet in designs { sheet.tile_side == designs[0].tile_side }
-  proved require every sheet in designs {
-    every film in films { sheet.fits(film) }
-  }
-
   if designs.is_empty() { return }
 
   // Other threads print next. This can block, so it's done while a signal still ends the program.

@@ -1,4 +1,4 @@
-// These tests run the threads on a simulated machine, with small tiles.
+// These tests run the threads on a simulated machine, with small tiles of several sizes.
 import server/scenarios { run_command }
 import ./samples
 import ./winners
@@ -11,7 +11,7 @@ fn small_sheets(count: Size) -> List<Sheet> {
     palette: :holly,
     angle: F64(i),
     paper: :letter,
-    tile_side: 20,
+    tile_side: [20, 13, 22][i % 3],
   })
 }
 

@@ -48,7 +48,7 @@ pub fn Sheet.caption(self) -> Text {
   "map {@winner.code.letters()}, exponent {@winner.exponent.to_fixed(3)}, {@palette.name}"
 }
 
-// One film can be used for any number of sheets whose tiles are of one size.
+// One film can be used for any number of sheets, whatever their tiles' sizes.
 pub fn blank_film(tile_side: png.Side = full_tile_side) -> Exposure {
   claim result.side == pattern.motif_side(tile_side)
 
@@ -58,12 +58,12 @@ pub fn blank_film(tile_side: png.Side = full_tile_side) -> Exposure {
 }
 
 // A film of another size would make the motif too large or too small for the tile.
-pub fn Sheet.fits(self, film: Exposure) -> Bool { film.side == pattern.motif_side(@tile_side) }
+spec fn Sheet.fits(self, film: Exposure) -> Bool { film.side == pattern.motif_side(@tile_side) }
 
 pub fn Sheet.tile(self, edit film: Exposure) -> Tile {
-  require @fits(film)
   claim result.side == @tile_side and @fits(film)
 
+  film.resize(pattern.motif_side(@tile_side))
   motif.plot(@winner, @angle, edit film)
   pattern.tile(Motif.of(film), @palette, @tile_side)
 }

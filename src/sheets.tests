@@ -18,3 +18,13 @@ test "other paper keeps the same maps, colors and angles" (seed: u64, paper: Pap
   expect design(seed, chosen, paper)
     == design(seed, chosen, :a4).map(sheet => Sheet { ..sheet, paper })
 }
+
+test "a tile doesn't depend on what its film was used for before" {
+  (earlier_side, tile_side) = (each(15, 30, 60), each(15, 30, 60))
+  designs = design(1, lace_winners(2), :a4)
+  (earlier, sheet) =
+    (Sheet { ..designs[0], tile_side: earlier_side }, Sheet { ..designs[1], tile_side })
+  var used = blank_film(30), fresh = blank_film(tile_side)
+  _ = earlier.tile(edit used)
+  expect sheet.tile(edit used) == sheet.tile(edit fresh)
+}
