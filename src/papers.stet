@@ -16,6 +16,9 @@ pub table Paper | width: png.Length | height: png.Length {
 // Printers can't reach the edge, so neighbors share a strip this many dots wide, to trim and glue.
 const strip = 180
 
+// How far each page begins from the one before it, in dots.
+pub fn stride(page: png.Length) -> Int { page - strip }
+
 // Every page is upright.
 pub data Grid { across: Count, down: Count }
 type Count = Int where it >= 1
@@ -45,7 +48,7 @@ fn Paper.grid_over(self, width: Size, height: Size) -> Grid {
 
 fn pages_in_line(millimeters: Size, page: png.Length) -> Count {
   dots = (millimeters * dots_per_inch * 10).ceil_div(254)
-  if dots <= page { 1 } else { (dots - strip).ceil_div(page - strip) }
+  if dots <= page { 1 } else { (dots - strip).ceil_div(stride(page)) }
 }
 
 spec fn Paper.covers(self, across: Int, down: Int, cut: Cut) -> Bool {

@@ -1,6 +1,6 @@
 // Renders and saves sheets. Each core has a renderer, and a few more threads wait for the disk.
 //
-// Sheets get their names, and are reported, in order. If one can't be saved, no later one is.
+// Pages get their names, and are reported, in order. If one can't be saved, no later one is.
 import cores
 import file_changes
 import io
@@ -8,6 +8,7 @@ import sockets
 import tasks
 import unix
 import ./exposure { Exposure }
+import ./pages { Page }
 import ./png { Image }
 import ./rota { Rota }
 import ./sheets { Sheet }
@@ -58,24 +59,25 @@ pub fn print(designs: [Sheet], folder: Path, core_count: Size, take films: List<
 
 fn run_threads(designs: [Sheet], folder: Path, core_count: Size, take films: List<Exposure>) {
   renderers = min(core_count, most_threads - most_savers)
-  savers = min(designs.size, most_savers)
-  with Jobs = Rota.new(designs.size, renderers, films) {
+  all_pages = pages.of(designs)
+  savers = min(all_pages.size, most_savers)
+  with Jobs = Rota.new(all_pages.size, renderers, films) {
     cores.each(renderers + savers, thread => {
       if thread < renderers {
-        render(designs)
+        render(all_pages)
       } else {
-        save_some(designs, thread - renderers, folder)
+        save_some(all_pages, thread - renderers, folder)
       }
     })
   }
 }
 
-fn render(designs: [Sheet]) {
+fn render(all_pages: [Page]) {
   var film: Exposure? = none
   while take job_ready.wait_for_item(() => Jobs.next_job()) is :ok(job) {
     match take job {
       :plot(number) => {
-        sheet = designs[number]
+        sheet = all_pages[number].sheet
         var used = film.take() else Jobs.take_film() else sheets.blank_film(sheet.tile_side)
         Jobs.add_tile(number, Frozen.of(sheet.tile(edit used)), sheet.plan().piece_count())
         job_ready.wake_all()
@@ -83,9 +85,9 @@ fn render(designs: [Sheet]) {
       }
       :encode(number, tile, piece) => {
         if Jobs.has_begun_every_plot() { film = none }
-        sheet = designs[number]
-        pieces = Jobs.add_piece(number, piece, sheet.piece(tile, piece)) else continue
-        Jobs.add_image(number, sheet.image(tile, pieces))
+        page = all_pages[number]
+        pieces = Jobs.add_piece(number, piece, page.piece(tile, piece)) else continue
+        Jobs.add_image(number, page.image(tile, pieces))
         image_added.derive(number).wake_all()
       }
       :leave => return
@@ -93,18 +95,18 @@ fn render(designs: [Sheet]) {
   }
 }
 
-// The savers take the sheets in rotation.
-fn save_some(designs: [Sheet], first: Size, folder: Path) {
-  for number in first..designs.size by most_savers {
+// The savers take the pages in rotation.
+fn save_some(all_pages: [Page], first: Size, folder: Path) {
+  for number in first..all_pages.size by most_savers {
     :ok(image) =
       take image_added.derive(number).wait_for_item(() => Jobs.take_image(number)) else return
-    name = designs[number].file_name()
+    name = all_pages[number].file_name()
     save(image, number, "{folder}/{name}") catch e {
       if e is io.Error(reason) and wait_for_turn(number) { fail reason }
       return
     }
 
-    report("{name}: {designs[number].caption()}")
+    report(all_pages[number].report())
     Jobs.end_turn(number)
     turn_ended.wake_all()
     job_ready.wake_all()
@@ -116,16 +118,16 @@ pub type ReaderLeft {}
 
 // A print to a closed pipe would end the program at once, and leave the other savers' files behind.
 // One that nobody is reading would block, and couldn't be canceled.
-fn report(line: Str) {
-  io.write_stdout("{line}\n") catch e {
+fn report(lines: Str) {
+  io.write_stdout("{lines}\n") catch e {
     if e.reason is :closed { fail ReaderLeft {} }
     if e.reason is :canceled { fail e }
-    Console.print(line)  // If this is lost too, the program says so as it ends.
+    Console.print(lines)  // If this is lost too, the program says so as it ends.
     _ = Stdout.flush()
   }
 }
 
-// An earlier sheet couldn't be saved.
+// An earlier page couldn't be saved.
 type Abandoned {}
 
 // Only the file's last step, which gives it its name, waits for its turn. The image is freed before

@@ -1,37 +1,48 @@
 // These tests run the threads on a simulated machine, with small tiles of several sizes.
 import server/scenarios { run_command }
+import ./presents { Present }
 import ./samples
 import ./winners
 
-fn small_sheets(count: Size) -> List<Sheet> {
+// Each letter of `kinds` is a plain sheet (s), or a present of two pages (p) or of eight (P).
+fn small_sheets(kinds: Str) -> List<Sheet> {
   winner = winners.choose([samples.code(samples.lace)], 1, 9000)[0]
-  List.filled_by(count, i => Sheet {
+  List.filled_by(kinds.size, i => Sheet {
     seed: u64(i),
     winner,
     palette: :holly,
     angle: F64(i),
     paper: :letter,
     tile_side: [20, 13, 22][i % 3],
+    present: match kinds[i] {
+      'p' => Present { long: 198, middle: 129, short: 20 }
+      'P' => Present { long: 340, middle: 220, short: 120 }
+      else => none
+    },
   })
 }
 
+fn small_pages(kinds: Str) -> List<Page> { pages.of(small_sheets(kinds)) }
+
+expect ["s", "p", "P"].map(kinds => small_pages(kinds).size) == [1, 2, 8]
+
 // Does one job after another.
-fn file_of(sheet: Sheet) -> List<u8> {
-  var film = sheets.blank_film(sheet.tile_side), file = List<u8>()
-  tile = sheet.tile(edit film)
-  pieces = List.filled_by(sheet.plan().piece_count(), number => sheet.piece(tile, number))
-  sheet.image(tile, pieces).write(bytes => file.extend(bytes))
+fn file_of(page: Page) -> List<u8> {
+  var film = sheets.blank_film(page.sheet.tile_side), file = List<u8>()
+  tile = page.sheet.tile(edit film)
+  pieces = List.filled_by(page.sheet.plan().piece_count(), number => page.piece(tile, number))
+  page.image(tile, pieces).write(bytes => file.extend(bytes))
   file
 }
 
-fn report_of(designs: [Sheet]) -> Text {
-  designs.map(sheet => "{sheet.file_name()}: {sheet.caption()}\n").join("")
-}
+fn report_of(saved: [Page]) -> Text { saved.map(page => "{page.report()}\n").join("") }
 
-// Its arguments are the numbers of sheets and of cores.
+// Its arguments are the number of cores and the kinds of sheets.
 fn print_small_sheets() -> u8 {
-  [count, core_count] = Env.args().map(word => word.to_int() else 0) else return 2
-  print(small_sheets(count), ".", core_count, []) catch e {
+  arguments = Env.args()
+  core_count = arguments[0].to_int() else return 2
+  kinds = if arguments.size > 1 { "{arguments[1]}" } else { "" }
+  print(small_sheets(kinds), ".", core_count, []) catch e {
     return match e {
       io.Error(reason) => io.report(3, "{reason}")
       ReaderLeft(_) => 141
@@ -42,71 +53,81 @@ fn print_small_sheets() -> u8 {
   0
 }
 
-test "each sheet is saved as if it were alone, and they're reported in order" with scenarios {
-  (count, core_count) = each((0, 2), (1, 4), (5, 1), (7, 2))
-  designs = small_sheets(count)
+test "each page is saved as if it were alone, and they're reported in order" with scenarios {
+  (kinds, core_count) = each(("", 2), ("s", 4), ("sssss", 1), ("sssssss", 2), ("Pp", 1), ("psP", 3))
+  wanted = small_pages(kinds)
   scenarios.run(print_small_sheets, autostart: false, () => {
-    printed = run_command("{count} {core_count}")
-    expect (printed.exit_code, printed.stdout) == (0, report_of(designs))
-    for sheet in designs {
-      expect scenarios.read_file_bytes(sheet.file_name()) == file_of(sheet)
+    printed = run_command("{core_count} {kinds}")
+    expect (printed.exit_code, printed.stdout) == (0, report_of(wanted))
+    for page in wanted {
+      expect scenarios.read_file_bytes(page.file_name()) == file_of(page)
     }
   })
 }
 
-test "if a sheet can't be saved, the earlier ones still are, and no later one is" with scenarios {
-  (designs, blocked) = (small_sheets(4), each(0, 2, 3))
-  name = designs[blocked].file_name()
+test "if a page can't be saved, the earlier ones still are, and no later one is" with scenarios {
+  (kinds, blocked) = each(("ssss", 0), ("ssss", 2), ("ssss", 3), ("pp", 0), ("pp", 2), ("Pp", 1))
+  wanted = small_pages(kinds)
+  name = wanted[blocked].file_name()
   scenarios.run(print_small_sheets, autostart: false, files: [("{name}/in the way", "")], () => {
-    printed = run_command("4 3")
-    expect (printed.exit_code, printed.stdout) == (3, report_of(designs[..blocked]))
+    printed = run_command("3 {kinds}")
+    expect (printed.exit_code, printed.stdout) == (3, report_of(wanted[..blocked]))
     expect printed.stderr.contains(name)
-    for i, sheet in designs {
+    for i, page in wanted {
       if i != blocked {
-        expect (scenarios.read_file_bytes(sheet.file_name()) is not none) == (i < blocked)
+        expect (scenarios.read_file_bytes(page.file_name()) is not none) == (i < blocked)
+      }
+    }
+  })
+}
+
+fn expect_order_despite_faults(kinds: Str) {
+  wanted = small_pages(kinds)
+  files = wanted.map(file_of)
+  scenarios.run(print_small_sheets, autostart: false, () => {
+    printed = simulate(() => run_command("2 {kinds}"))
+    expect report_of(wanted).starts_with(printed.stdout)
+    expect printed.exit_code != 0 or printed.stdout == report_of(wanted)
+    for i, page in wanted {
+      match scenarios.read_file_bytes(page.file_name()) {
+        some(bytes) => expect bytes == files[i]
+        none => expect not printed.stdout.contains(page.file_name())
       }
     }
   })
 }
 
 test "whatever fails, sheets are reported in order, and none is left in part" with scenarios {
-  designs = small_sheets(4)
-  files = designs.map(file_of)
-  scenarios.run(print_small_sheets, autostart: false, () => {
-    printed = simulate(() => run_command("4 2"))
-    expect report_of(designs).starts_with(printed.stdout)
-    expect printed.exit_code != 0 or printed.stdout == report_of(designs)
-    for i, sheet in designs {
-      match scenarios.read_file_bytes(sheet.file_name()) {
-        some(bytes) => expect bytes == files[i]
-        none => expect not printed.stdout.contains(sheet.file_name())
-      }
-    }
-  })
+  expect_order_despite_faults("ssss")
 }
 
-test "a signal leaves whole sheets in order, and nothing else" with scenarios {
+test "whatever fails, the same goes for a present's pages" with scenarios {
+  expect_order_despite_faults("pp")
+}
+
+test "a signal leaves whole pages in order, and nothing else" with scenarios {
   (signal, delay) = each(
     (unix.SignalKind.int, 15ms),
     (unix.SignalKind.int, 120ms),
     (unix.SignalKind.term, 60ms),
     (unix.SignalKind.hup, 90ms),
   )
-  designs = small_sheets(5)
+  kinds = each("sssss", "P")
+  wanted = small_pages(kinds)
   scenarios.run(print_small_sheets, autostart: false, () => {
     scenarios.set_disk_fault(:slow(10ms), checks_next_run: false)
-    run = scenarios.start_command("5 2")
+    run = scenarios.start_command("2 {kinds}")
     scenarios.wait(delay)
     run.signal(signal)
     expect run.wait_for_exit(grace) == 130
-    expect report_of(designs).starts_with(run.stdout())
+    expect report_of(wanted).starts_with(run.stdout())
 
     var names = List<Text>()
     scenarios.main_host().edit_disk((edit disk) => names = disk.files.keys())
-    expect names.size < designs.size
-    expect names.sorted() == designs[..names.size].map(sheet => sheet.file_name())
-    for sheet in designs[..names.size] {
-      expect scenarios.read_file_bytes(sheet.file_name()) == file_of(sheet)
+    expect names.size < wanted.size
+    expect names.sorted() == wanted[..names.size].map(page => page.file_name())
+    for page in wanted[..names.size] {
+      expect scenarios.read_file_bytes(page.file_name()) == file_of(page)
     }
   })
 }

@@ -4,13 +4,15 @@ import random
 import ./exposure { Exposure }
 import ./motif { Motif }
 import ./palettes { Palette }
-import ./papers { Paper, dots_per_inch }
+import ./papers { Grid, Paper, dots_per_inch }
 import ./pattern { Tile }
 import ./png
+import ./presents { Present }
 import ./winners { Winner }
 
 const full_tile_side = 1200
 
+// A plain sheet is one page. A present's is joined from as many as it takes to cover its cut.
 pub data Sheet {
   seed: u64,
   winner: Winner,
@@ -18,13 +20,16 @@ pub data Sheet {
   angle: F64,
   paper: Paper,
   tile_side: png.Side = full_tile_side,
+  present: Present? = none,
 }
 
-// No palette is used again until all have been.
-pub fn design(seed: u64, chosen: [Winner], paper: Paper) -> List<Sheet> {
+// No palette is used again until all have been. `gifts` is empty if the sheets are plain.
+pub fn design(seed: u64, chosen: [Winner], paper: Paper, gifts: [Present] = []) -> List<Sheet> {
+  require gifts.is_empty() or chosen.size <= gifts.size
   claim result.size == chosen.size
   claim every i, sheet in result { identical(sheet.winner, chosen[i]) }
-  claim every sheet in result { sheet.paper == paper and sheet.tile_side == full_tile_side }
+  claim every i, sheet in result { sheet.paper == paper and sheet.present == gifts.get(i) }
+  claim every sheet in result { sheet.tile_side == tile_side_for(sheet.present) }
 
   // The search has the streams from 0 up.
   var rng = random.stream(seed, -1), sheets = List<Sheet>()
@@ -36,13 +41,21 @@ pub fn design(seed: u64, chosen: [Winner], paper: Paper) -> List<Sheet> {
       palette: order[i % order.size],
       angle: rng.float() * tau,
       paper,
+      tile_side: tile_side_for(gifts.get(i)),
+      present: gifts.get(i),
     })
   }
 
   sheets
 }
 
-pub fn Sheet.file_name(self) -> Text { "wrap-{@seed}-{@winner.code.letters()}-{@paper.name}.png" }
+fn tile_side_for(present: Present?) -> png.Side {
+  if present is some(gift) { gift.repeat_inches() * dots_per_inch } else { full_tile_side }
+}
+
+pub fn Sheet.grid(self) -> Grid {
+  if @present is some(gift) { @paper.grid(gift.cut()) } else { Grid { across: 1, down: 1 } }
+}
 
 pub fn Sheet.caption(self) -> Text {
   "map {@winner.code.letters()}, exponent {@winner.exponent.to_fixed(3)}, {@palette.name}"
@@ -70,12 +83,4 @@ pub fn Sheet.tile(self, edit film: Exposure) -> Tile {
 
 pub fn Sheet.plan(self) -> png.Plan {
   png.Plan.new(@tile_side, png.Page { width: @paper.width, height: @paper.height, dots_per_inch })
-}
-
-pub fn Sheet.piece(self, tile: Tile, number: Size) -> png.Piece {
-  @plan().piece(number, (y, edit rgb) => tile.draw(y, edit rgb))
-}
-
-pub fn Sheet.image(self, tile: Tile, take pieces: List<png.Piece>) -> png.Image {
-  @plan().image(pieces, "seed {@seed}, {@caption()}", (y, edit rgb) => tile.draw(y, edit rgb))
 }

@@ -28,3 +28,10 @@ test "a tile doesn't depend on what its film was used for before" {
   _ = earlier.tile(edit used)
   expect sheet.tile(edit used) == sheet.tile(edit fresh)
 }
+
+test "a box takes its sheet's place, and only changes the repeat" (seed: u64, paper: Paper) {
+  gifts = ["49x49x35", "330x200x120", "50x50x50", "1x1x1"].filter_map(box => Present.read(box))
+  (plain, sides) = (design(seed, lace_winners(3), paper), [300, 1200, 600])
+  expect design(seed, lace_winners(3), paper, gifts)
+    == List.filled_by(3, i => Sheet { ..plain[i], present: gifts[i], tile_side: sides[i] })
+}

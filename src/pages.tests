@@ -1,0 +1,46 @@
+import ./papers { Paper }
+import ./presents { Present }
+import ./samples
+import ./winners
+
+fn sheet_for(box: Str, paper: Paper) -> Sheet {
+  chosen = winners.choose([samples.code(samples.lace)], 1, 9000)
+  sheets.design(1, chosen, paper, [Present.read(box) else panic("it's well written")])[0]
+}
+
+test "each box has a line before its first page's, and its pages go row by row" {
+  reports =
+    of([sheet_for("120x330x200", :a3), sheet_for("35x49x49", :a4)]).map(page => page.report())
+  expect reports.join("\n") == """
+    box 330x200x120: cut 670 x 480 mm, pages 2 across by 2 down, repeat 4 in
+    wrap-1-TWHMLFEVQYCM-a3-330x200x120-r1c1.png: map TWHMLFEVQYCM, exponent 0.063, sherbet
+    wrap-1-TWHMLFEVQYCM-a3-330x200x120-r1c2.png: map TWHMLFEVQYCM, exponent 0.063, sherbet
+    wrap-1-TWHMLFEVQYCM-a3-330x200x120-r2c1.png: map TWHMLFEVQYCM, exponent 0.063, sherbet
+    wrap-1-TWHMLFEVQYCM-a3-330x200x120-r2c2.png: map TWHMLFEVQYCM, exponent 0.063, sherbet
+    box 49x49x35: cut 198 x 114 mm, pages 1 across by 1 down, repeat 1 in
+    wrap-1-TWHMLFEVQYCM-a4-49x49x35-r1c1.png: map TWHMLFEVQYCM, exponent 0.063, sherbet
+    """
+}
+
+test "a plain sheet is one page, with no box in its name or its report" {
+  expect of([Sheet { ..sheet_for("330x200x120", :a4), present: none }]).map(page => page.report())
+    == ["wrap-1-TWHMLFEVQYCM-a4.png: map TWHMLFEVQYCM, exponent 0.063, sherbet"]
+}
+
+test "each page begins 180 dots before its neighbor ends, on one repeating pattern" {
+  (paper, side) = (each(Paper.all), 37)
+  sheet = Sheet { ..sheet_for("600x400x200", paper), tile_side: side }
+  var film = sheets.blank_film(side), whole = List.filled(3 * side * side, u8(0))
+  tile = sheet.tile(edit film)
+  for y in 0..side { tile.draw(y, edit whole.chunk(y, 3 * side)) }
+
+  var rgb = List.filled(3 * side, u8(0))
+  for page in of([sheet]) {
+    (left, top) = (page.column * (paper.width - 180), page.row * (paper.height - 180))
+    for y in 0..side {
+      page.draw(tile, y, edit rgb)
+      row = whole.chunk((top + y) % side, 3 * side)
+      expect rgb == List.filled_by(3 * side, i => row[(3 * left + i) % (3 * side)])
+    }
+  }
+}
