@@ -6,6 +6,7 @@ import parallel
 import unix
 import ./looks
 import ./papers { Paper }
+import ./presents { Present }
 import ./press
 import ./quadratic { Code }
 import ./search
@@ -13,21 +14,61 @@ import ./sheets
 import ./winners
 
 const points_per_sheet = 4_000_000
+const most_pages_per_box = 64
 
 // Finds a fresh strange attractor for each sheet of wrapping paper.
+//
+// Give --box once for each present, with its three sides in any order, as in --box 330x200x120.
+// Each gets its own map, a repeat that suits its size, and as many pages as it takes to wrap it, up
+// to 64. Print them at full size, and overlap neighbors by 15 mm so that the pattern matches.
 data Options {
   seed: u64?,                   // the same seed gives the same sheets (random by default)
-  sheets: Count = 6,            // how many sheets to make
-  paper: Paper = :a4,           // the size of each sheet
+  sheets: Count?,               // how many sheets to make (6 by default)
+  boxes: List<Present>,         // a present's sides, each from 1 to 2000 mm (in place of --sheets)
+  paper: Paper = :a4,           // the size of each sheet or page
   out: cli.File?,               // the folder to save them in (this one by default)
   candidates: Count = 100_000,  // how many random maps to screen
   check: Bool,                  // also screen one map at a time, and stop if a verdict differs
-}
+} where sheets is none or boxes.is_empty(), "--box can't be used with --sheets"
 
 type Count = Int where it >= 1
 
 Options is cli.Cli {
-  seed as "-s --seed", sheets as "-n --sheets", paper as "-p --paper", out as "-o --out DIR"
+  seed as "-s --seed",
+  sheets as "-n --sheets",
+  boxes as "--box LxWxH",
+  paper as "-p --paper",
+  out as "-o --out DIR"
+}
+
+// Each box takes one sheet's place.
+fn Options.sheet_count(self) -> Count {
+  if @boxes.is_empty() { @sheets else 6 } else { @boxes.size }
+}
+
+fn read_options() -> Options {
+  claim if succeeds {
+    every box in result.boxes { fits(box, result.paper) }
+  }
+
+  options = cli.read<Options>("giftwrap")
+  for box in options.boxes {
+    if not fits(box, options.paper) { fail cli.invalid("giftwrap", too_large(box, options.paper)) }
+  }
+
+  options
+}
+
+fn fits(box: Present, paper: Paper) -> Bool { paper.grid(box.cut()).pages() <= most_pages_per_box }
+
+fn too_large(box: Present, paper: Paper) -> LogLine {
+  advice: LogLine = match Paper.all.first_where(other => fits(box, other)) {
+    some(larger) => "try larger paper, such as --paper {larger.name}"
+    none => "it would take larger paper than --paper offers"
+  }
+
+  needed = paper.grid(box.cut()).pages()
+  "--box {box} needs {needed} pages, and the most is {most_pages_per_box}; {advice}"
 }
 
 data TooFewWinners { found: Int }
@@ -42,14 +83,14 @@ fn run(options: Options) {
 
   // The rehearsals leave most cores idle, so those get the films ready.
   core_count = cores.count()
-  film_count = min(min(options.sheets, ranked.size), core_count)
+  film_count = min(min(options.sheet_count(), ranked.size), core_count)
   (chosen, films) = parallel.both_complete(
-    () => winners.choose(ranked, options.sheets, points_per_sheet),
+    () => winners.choose(ranked, options.sheet_count(), points_per_sheet),
     () => parallel.filled_by(film_count, _ => sheets.blank_film()),
   )
 
-  press.print(sheets.design(seed, chosen, options.paper), folder, core_count, films)
-  if chosen.size < options.sheets { fail TooFewWinners { found: chosen.size } }
+  press.print(sheets.design(seed, chosen, options.paper, options.boxes), folder, core_count, films)
+  if chosen.size < options.sheet_count() { fail TooFewWinners { found: chosen.size } }
 }
 
 // A long search's findings are large, and are freed when this returns.
@@ -66,11 +107,13 @@ fn end_by(signal: unix.SignalKind) -> u8 {
 }
 
 fn main() -> u8 {
-  options = cli.read<Options>("giftwrap") catch e { return cli.report(e) }
+  options = read_options() catch e { return cli.report(e) }
   run(options) catch e {
     return match e {
-      TooFewWinners(few) =>
-        io.report(1, "giftwrap: only made {few.found} of {options.sheets}; try more --candidates")
+      TooFewWinners(few) => io.report(
+        1,
+        "giftwrap: only made {few.found} of {options.sheet_count()}; try more --candidates",
+      )
       io.Error(reason) => io.report(3, "giftwrap: {reason}")
       press.ReaderLeft(_) => 141  // Any command that's stopped by a closed pipe gives this.
       press.Interrupted(by) => end_by(by.signal)

@@ -31,3 +31,48 @@ test "a bad option is refused before any work" with scenarios {
     expect (refusal.exit_code, refusal.stdout) == (2, "")
   })
 }
+
+// Returns the message.
+fn refusal_of(arguments: Str) -> Text {
+  refusal = run_command("--seed 1 --out paper {arguments}")
+  expect (refusal.exit_code, refusal.stdout) == (2, "")
+  expect refusal.stderr.contains("--box")
+  refusal.stderr
+}
+
+test "a badly written box is refused, and so is one beside --sheets" with scenarios {
+  arguments = each(
+    "--box 100x100x100 --box 200x0x50",
+    "--box 2001x1x1",
+    "--box 5x5",
+    "--box -5x5x5",
+    "--box=",
+    "--box",
+    "--sheets 6 --box 100x100x100",
+    "--box 100x100x100 -n 1",
+  )
+  with_tool(() => { _ = refusal_of(arguments) })
+}
+
+test "a box of more than 64 pages is refused, with advice on paper" with scenarios {
+  with_tool(() => {
+    expect refusal_of("--box 50x50x50 --box 2000x500x240").contains(
+      "--box 2000x500x240 needs 72 pages, and the most is 64; try larger paper, such as --paper a3"
+    )
+    expect refusal_of("--paper a2 --box 2000x2000x2000").contains(
+      "needs 140 pages, and the most is 64; it would take larger paper than --paper offers"
+    )
+  })
+}
+
+test "boxes that get no map get no line, and are counted as boxes" with scenarios {
+  with_tool(() => {
+    // The first of these takes just 64 pages.
+    expect run_command("--seed 1 --candidates 1 --box 2000x500x230 --box 50x50x50")
+      == CommandResult {
+        exit_code: 1,
+        stdout: "seed 1\nscreened 1: 1 flew apart, 0 collapsed to a point, 0 settled into a loop, 0 chaotic\n",
+        stderr: "giftwrap: only made 0 of 2; try more --candidates\n",
+      }
+  })
+}
