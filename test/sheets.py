@@ -3,53 +3,9 @@
 import hashlib
 import os
 import re
-import struct
 import subprocess
-import zlib
-from collections import Counter
-from pathlib import Path
 
-PAPER_MM = {"a4": (210, 297), "a3": (297, 420), "a2": (420, 594),
-            "letter": (215.9, 279.4), "tabloid": (279.4, 431.8)}
-
-
-def run(folder, *arguments, exit_code=0, **options):
-    """Returns what the program printed, and the files that it saved."""
-    done = subprocess.run([os.environ["PROGRAM"], "--out", folder, *arguments],
-                          capture_output=True, text=True, **options)
-    assert done.returncode == exit_code, done
-    files = {path.name: path.read_bytes() for path in Path(folder).iterdir()}
-    assert sorted(re.findall(r"^(\S+\.png): ", done.stdout, re.M)) == sorted(files), done
-    return done.stdout, files
-
-
-def check_sheet(file, paper):
-    """Returns its rows of pixels."""
-    assert file[:8] == b"\x89PNG\r\n\x1a\n"
-    chunks, at = {}, 8
-    while at < len(file):
-        end = at + 8 + int.from_bytes(file[at:at + 4], "big")
-        assert zlib.crc32(file[at + 4:end]) == int.from_bytes(file[end:end + 4], "big")
-        chunks[file[at + 4:at + 8]] = file[at + 8:end]
-        at = end + 4
-
-    width, height = struct.unpack(">II", chunks[b"IHDR"][:8])
-    across, down, _ = struct.unpack(">IIB", chunks[b"pHYs"])
-    assert abs(1000 * width / across - PAPER_MM[paper][0]) < 0.1
-    assert abs(1000 * height / down - PAPER_MM[paper][1]) < 0.1
-
-    lines, stride = zlib.decompress(chunks[b"IDAT"]), 1 + 3 * width
-    assert len(lines) == stride * height and not any(lines[::stride])
-    pixels = [lines[y * stride + 1 + 3 * x:y * stride + 4 + 3 * x]
-              for y in range(0, height, 23) for x in range(0, width, 23)]
-    bare = Counter(pixels).most_common(1)[0][1] / len(pixels)
-    assert 0.2 < bare < 0.95, f"{bare:.0%} of the sheet is one color"
-    return [lines[at + 1:at + stride] for at in range(0, len(lines), stride)]
-
-
-def use_one_core():
-    os.sched_setaffinity(0, {min(os.sched_getaffinity(0))})
-
+from runs import PAPER_MM, check_sheet, pin, run
 
 # A plain run makes six different sheets.
 printed, sheets = run("first", "--seed", "1")
@@ -58,7 +14,6 @@ for sheet in sheets.values():
     check_sheet(sheet, "a4")
 
 # The same seed gives the same bytes, on any number of cores.
-pin = use_one_core if hasattr(os, "sched_setaffinity") else None
 assert run("again", "--seed", "1", preexec_fn=pin) == (printed, sheets)
 
 # They're also the same on any processor, and as in earlier versions. If this digest has to change,

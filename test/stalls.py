@@ -47,12 +47,12 @@ def wait_for_standstill():
         time.sleep(0.5)
 
 
-def check(connect, hold_up, lines_first, sent):
+def check(connect, hold_up, lines_first, sent, wanted=("-n", "200")):
     reader, writer = connect()
     if lines_first == 0:
         hold_up(writer)
 
-    command = [os.environ["PROGRAM"], "--out", "paper", "--seed", "1", "-n", "200"]
+    command = [os.environ["PROGRAM"], "--out", "paper", "--seed", "1", *wanted]
     with subprocess.Popen(command, stdout=writer, stderr=subprocess.PIPE,
                           preexec_fn=heed_signals) as run:
         printed = b""
@@ -84,3 +84,7 @@ if os.path.isdir("/proc/self/fd"):
 # It's held up before anything is printed, around the search's line, and among the sheets.
 for (connect, hold_up), lines_first, sent in itertools.product(outputs, [0, 1, 2, 4], SIGNALS):
     check(connect, hold_up, lines_first, sent)
+
+# The same goes for a present's pages.
+for (connect, hold_up), lines_first in itertools.product(outputs, [2, 4]):
+    check(connect, hold_up, lines_first, signal.SIGINT, ["--box", "2000x500x230"] * 3)

@@ -6,22 +6,27 @@ import shutil
 import signal
 import subprocess
 import time
+from itertools import product
 from pathlib import Path
 
+SHEETS, BOXES = ["-n", "200"], ["--box", "2000x500x230"] * 3
 
-def stop_run(sent, sheets_first, delay):
+
+def stop_run(sent, wanted, sheets_first, delay):
     """Returns the names in the folder that the run did not report."""
-    command = [os.environ["PROGRAM"], "--out", "paper", "--seed", "1", "-n", "200"]
+    command = [os.environ["PROGRAM"], "--out", "paper", "--seed", "1", *wanted]
     with subprocess.Popen(command, stdout=subprocess.PIPE, stderr=subprocess.PIPE, text=True,
                           preexec_fn=heed_signals) as run:
-        printed = "".join(run.stdout.readline() for _ in range(2 + sheets_first))
+        printed = run.stdout.readline() + run.stdout.readline()
+        while printed.count(".png: ") < sheets_first:
+            printed += next(run.stdout)
         time.sleep(delay)
         run.send_signal(sent)
         printed += run.stdout.read()
         assert (run.stderr.read(), run.wait()) == ("", -sent), (sent, run.returncode)
 
     reported = re.findall(r"^(\S+\.png): ", printed, re.M)
-    assert sheets_first <= len(reported) < 200
+    assert sheets_first <= len(reported) < (200 if wanted is SHEETS else 192)
     names = set(os.listdir("paper"))
     assert names >= set(reported)
     for name in names:
@@ -39,12 +44,12 @@ def heed_signals():
 
 
 # These leave only whole sheets. The last may have got its name too late to be reported.
-for sent in (signal.SIGINT, signal.SIGTERM, signal.SIGHUP):
+for sent, wanted in product((signal.SIGINT, signal.SIGTERM, signal.SIGHUP), (SHEETS, BOXES)):
     for attempt in range(8):
-        others = stop_run(sent, attempt % 4, attempt * 0.003)
+        others = stop_run(sent, wanted, attempt % 4, attempt * 0.003)
         assert len(others) <= 1 and all(name.startswith("wrap-1-") for name in others), others
 
 # No program can clean up after a kill. It leaves at most a hidden file for each of three savers.
-for attempt in range(4):
-    others = stop_run(signal.SIGKILL, 1, attempt * 0.003)
+for attempt, wanted in product(range(4), (SHEETS, BOXES)):
+    others = stop_run(signal.SIGKILL, wanted, 1, attempt * 0.003)
     assert len(others) <= 3 and all(name.startswith(("wrap-1-", ".")) for name in others), others
