@@ -13,7 +13,7 @@ import ./png { Image }
 import ./rota { Rota }
 import ./sheets { Sheet }
 
-// allow(slow-guard): `add_tile` looks through the drafts, of which there are only a few.
+// allow(slow-guard): `add_tile` looks through the drafts, of which there are a few dozen or so.
 locked port Jobs = Rota {
   next_job,
   has_begun_every_plot,
@@ -61,7 +61,7 @@ fn run_threads(designs: [Sheet], folder: Path, core_count: Size, take films: Lis
   renderers = min(core_count, most_threads - most_savers)
   all_pages = pages.of(designs)
   savers = min(all_pages.size, most_savers)
-  with Jobs = Rota.new(all_pages.size, renderers, films) {
+  with Jobs = Rota.new(designs.map(sheet => sheet.grid().pages()), renderers, films) {
     cores.each(renderers + savers, thread => {
       if thread < renderers {
         render(all_pages)
@@ -76,10 +76,11 @@ fn render(all_pages: [Page]) {
   var film: Exposure? = none
   while take job_ready.wait_for_item(() => Jobs.next_job()) is :ok(job) {
     match take job {
-      :plot(number) => {
-        sheet = all_pages[number].sheet
+      :plot(first, end) => {
+        sheet = all_pages[first].sheet
         var used = film.take() else Jobs.take_film() else sheets.blank_film(sheet.tile_side)
-        Jobs.add_tile(number, Frozen.of(sheet.tile(edit used)), sheet.plan().piece_count())
+        (tile, piece_count) = (Frozen.of(sheet.tile(edit used)), sheet.plan().piece_count())
+        for number in first..end { Jobs.add_tile(number, tile, piece_count) }
         job_ready.wake_all()
         film = used
       }
