@@ -11,6 +11,13 @@ pub data Page { sheet: Sheet, row: Size, column: Size }
 pub fn of(designs: [Sheet]) -> List<Page> { designs.flat_map(of_sheet) }
 
 fn of_sheet(sheet: Sheet) -> List<Page> {
+  claim result.size == sheet.grid().pages()
+  claim every i, page in result {
+    identical(page.sheet, sheet)
+      and page.column < sheet.grid().across
+      and page.row * sheet.grid().across + page.column == i
+  }
+
   grid = sheet.grid()
   List.filled_by(grid.pages(), i => Page { sheet, row: i / grid.across, column: i % grid.across })
 }
@@ -32,19 +39,28 @@ pub fn Page.report(self) -> Text {
     + "pages {grid.across} across by {grid.down} down, repeat {present.repeat_inches()} in\n{line}"
 }
 
-// Which of the tile's columns is x dots from the page's left edge, and which row is y from its top.
-fn Page.tile_column(self, x: Size) -> Size {
-  (@column * papers.stride(@sheet.paper.width) + x) % @sheet.tile_side
-}
+// How many dots the page's edges are from the first page's.
+fn Page.left(self) -> Int { @column * papers.stride(@sheet.paper.width) }
+fn Page.top(self) -> Int { @row * papers.stride(@sheet.paper.height) }
 
-fn Page.tile_row(self, y: Size) -> Size {
-  (@row * papers.stride(@sheet.paper.height) + y) % @sheet.tile_side
+// The pattern starts at the first page's corner. Each other page starts 180 dots before its
+// neighbor ends, and is level with it.
+pub proof fn neighbors_share_a_strip(page: Page, next: Page) {
+  require identical(next.sheet, page.sheet)
+  claim if page.row == 0 and page.column == 0 { page.left() == 0 and page.top() == 0 }
+  claim if next.row == page.row and next.column == page.column + 1 {
+    next.left() == page.left() + page.sheet.paper.width - 180 and next.top() == page.top()
+  }
+
+  claim if next.row == page.row + 1 and next.column == page.column {
+    next.top() == page.top() + page.sheet.paper.height - 180 and next.left() == page.left()
+  }
 }
 
 // Fills in one tile's width of the page's row y. The rest of that row repeats it.
 fn Page.draw(self, tile: Tile, y: Size, edit rgb: [u8]) {
-  tile.draw(@tile_row(y), edit rgb)
-  rgb.rotate_left(3 * @tile_column(0))
+  tile.draw((@top() + y) % tile.side, edit rgb)
+  rgb.rotate_left(3 * (@left() % tile.side))
 }
 
 pub fn Page.piece(self, tile: Tile, number: Size) -> png.Piece {

@@ -51,7 +51,7 @@ fn pages_in_line(millimeters: Size, page: png.Length) -> Count {
   if dots <= page { 1 } else { (dots - strip).ceil_div(stride(page)) }
 }
 
-spec fn Paper.covers(self, across: Int, down: Int, cut: Cut) -> Bool {
+pub spec fn Paper.covers(self, across: Int, down: Int, cut: Cut) -> Bool {
   (line_covers(across, @width, cut.around) and line_covers(down, @height, cut.along))
     or (line_covers(across, @width, cut.along) and line_covers(down, @height, cut.around))
 }

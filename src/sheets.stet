@@ -54,6 +54,8 @@ fn tile_side_for(present: Present?) -> png.Side {
 }
 
 pub fn Sheet.grid(self) -> Grid {
+  claim if @present is some(gift) { @paper.covers(result.across, result.down, gift.cut()) }
+
   if @present is some(gift) { @paper.grid(gift.cut()) } else { Grid { across: 1, down: 1 } }
 }
 
