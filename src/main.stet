@@ -48,7 +48,9 @@ fn Options.sheet_count(self) -> Count {
 
 fn read_options() -> Options {
   claim if succeeds {
-    every box in result.boxes { fits(box, result.paper) }
+    every box in result.boxes {
+      result.paper.grid(box.cut()).across * result.paper.grid(box.cut()).down <= 64
+    }
   }
 
   options = cli.read<Options>("giftwrap")

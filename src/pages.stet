@@ -11,7 +11,7 @@ pub data Page { sheet: Sheet, row: Size, column: Size }
 pub fn of(designs: [Sheet]) -> List<Page> { designs.flat_map(of_sheet) }
 
 fn of_sheet(sheet: Sheet) -> List<Page> {
-  claim result.size == sheet.grid().pages()
+  claim result.size == sheet.grid().across * sheet.grid().down
   claim every i, page in result {
     identical(page.sheet, sheet)
       and page.column < sheet.grid().across

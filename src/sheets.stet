@@ -50,11 +50,19 @@ pub fn design(seed: u64, chosen: [Winner], paper: Paper, gifts: [Present] = []) 
 }
 
 fn tile_side_for(present: Present?) -> png.Side {
+  claim result == match present {
+    some(gift) if gift.middle < 50 => 300
+    some(gift) if gift.middle < 100 => 600
+    else => 1200
+  }
+
   if present is some(gift) { gift.repeat_inches() * dots_per_inch } else { full_tile_side }
 }
 
 pub fn Sheet.grid(self) -> Grid {
-  claim if @present is some(gift) { @paper.covers(result.across, result.down, gift.cut()) }
+  claim if @present is some(gift) {
+    result == @paper.grid(gift.cut()) and @paper.covers(result.across, result.down, gift.cut())
+  }
 
   if @present is some(gift) { @paper.grid(gift.cut()) } else { Grid { across: 1, down: 1 } }
 }

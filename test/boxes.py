@@ -54,7 +54,8 @@ def check(search, paper, boxes, expected, exit_code=0):
     printed, files = wrap(arguments, exit_code=exit_code)
     report, presents = SEARCHES[search], []
     for box, cut, across, down, repeat, code, looks in expected:
-        report += f"box {box}: cut {cut} mm, pages {across} across by {down} down, repeat {repeat} in\n"
+        report += (f"box {box}: cut {cut} mm, pages {across} across by {down} down, "
+                   f"repeat {repeat} in\n")
         for row in range(1, down + 1):
             for column in range(1, across + 1):
                 report += (f"wrap-{search.split()[1]}-{code}-{paper}-{box}-r{row}c{column}.png: "
@@ -103,7 +104,8 @@ sheets = wrap("--seed 1 -n 4")[1]
 assert (large[0], small[3][0]) == (sheets[0], sheets[3])
 
 # A box's pages don't depend on the others' sizes, even if one core prints them all on one film.
-others = wrap("--seed 1 --box 198x129x20 --box 50x50x50 --box 9x9x9 --box 20x150x100", preexec_fn=pin)
+others = wrap("--seed 1 --box 198x129x20 --box 50x50x50 --box 9x9x9 --box 20x150x100",
+              preexec_fn=pin)
 assert [others[1][2], others[1][4]] == small[1] + small[3]
 
 
@@ -136,7 +138,7 @@ assert "pages 8 across by 8 down" in printed and len(set(files)) == 65, printed
 for arguments in ["--box 100x100x100 --box 200x0x50", "--sheets 6 --box 100x100x100",
                   "--box 50x50x50 --box 2000x500x240"]:
     before = os.listdir()
-    done = subprocess.run([os.environ["PROGRAM"], "--seed", "1", "--out", "paper", *arguments.split()],
-                          capture_output=True, text=True)
+    command = [os.environ["PROGRAM"], "--seed", "1", "--out", "paper", *arguments.split()]
+    done = subprocess.run(command, capture_output=True, text=True)
     assert (done.returncode, done.stdout, os.listdir()) == (2, "", before), done
     assert "--box" in done.stderr, done
