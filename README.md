@@ -19,6 +19,40 @@ The second run prints:
 option, 3 if the sheets can't be saved, and 4 if `--check` finds that the two screens disagree. If
 only the report can't be written, the sheets are still saved, and the code is 101.
 
+## Wrapping a present
+Give `--box` once for each present, in place of `--sheets`. It takes the three sides in any order,
+as whole millimeters from 1 to 2000.
+
+    tmp/giftwrap --seed 1 --box 198x129x20 --box 35x49x49 --out tmp/paper
+
+After the search's two lines, that prints:
+
+    box 198x129x20: cut 328 x 248 mm, pages 2 across by 1 down, repeat 4 in
+    wrap-1-TWHMLFEVQYCM-a4-198x129x20-r1c1.png: map TWHMLFEVQYCM, exponent 0.063, sherbet
+    wrap-1-TWHMLFEVQYCM-a4-198x129x20-r1c2.png: map TWHMLFEVQYCM, exponent 0.063, sherbet
+    box 49x49x35: cut 198 x 114 mm, pages 1 across by 1 down, repeat 1 in
+    wrap-1-INSLBPKXPQTN-a4-49x49x35-r1c1.png: map INSLBPKXPQTN, exponent 0.102, peony
+
+- **The cut** is the paper that you need: 2 × (middle + short) + 30 mm around the present, by
+  long + short + 30 mm along it.
+- **The pages** are whole, upright pages of `--paper`, as few as will cover the cut. A box that
+  needs more than 64 is refused, so try larger paper.
+- **The repeat** is 4 inches if the middle side is at least 100 mm, 2 if it's at least 50, and
+  otherwise 1. It's the same design, drawn smaller.
+
+To print and join them:
+1. Print each page upright, on the paper that's in its name, at 100% or "actual size". Turn off "fit
+   to page", and any enlarging for borderless printing. With a ruler, the pattern should repeat just
+   as the report says.
+2. Lay the pages out by their names, since nothing is printed on them to tell them apart. `r1c1` is
+   at the top left, `r1c2` is to its right, and `r2c1` is below it.
+3. Neighbors share a strip 180 dots wide, which is 0.6 in or about 15 mm. Trim about half of that,
+   with the white rim, off each page's left and top edges, wherever it has a neighbor there.
+4. Glue each trimmed edge over its neighbor so that the pattern matches, row by row from the top
+   left.
+5. Measure out the cut, which may lie either way round on the joined pages. If it only just fits, it
+   takes in some of the white rim at the outer edges. Fold that under, or use larger paper.
+
 ## How it works
 A map is x' = a₀ + a₁x + a₂x² + a₃xy + a₄y + a₅y², and y' is the same with a₆ to a₁₁. Its name gives
 the twelve coefficients, from A for -1.2 to Y for 1.2, as in J. C. Sprott's *Strange Attractors*.
@@ -35,7 +69,9 @@ the twelve coefficients, from A for -1.2 to Y for 1.2, as in J. C. Sprott's *Str
 5. **A sheet** (src/sheets.stet) repeats the plot in two sizes, in one of ten palettes. Colors are
    estimated in single precision, and worked out exactly where that might change a byte
    (src/stamps.stet). Only one tile's height of the page is compressed (src/png.stet).
-6. **The press** (src/press.stet) renders on every core while earlier sheets are being saved.
+6. **A page** (src/pages.stet) is a window on a sheet's pattern. A plain sheet has one, and a
+   present (src/presents.stet) has a grid of them (src/papers.stet), which share one plot.
+7. **The press** (src/press.stet) renders on every core while earlier pages are being saved.
 
 ## Speed
 These are for four cores with AVX-512, and include syncing each sheet to the disk.
@@ -64,12 +100,17 @@ Proved:
   has the route's own points. That a plot takes every stretch once, and stops at the route's end, is
   only tested.
 - No code wins twice in a run, and each sheet is designed from its own winner.
+- **A present's grid covers its cut,** in true millimeters, and no grid that does has fewer pages,
+  or as many with fewer across. Its cut and the size of its tile follow the rules above. No box of
+  more than 64 pages gets past the command line. That the others do is only tested.
+- A sheet's list of pages has each place in its grid once, row by row, and each page starts 180 dots
+  before its neighbor ends. That the pixels are drawn from those places is only tested.
 - Films, stamps and tiles have the sizes that their users need, and drawing a tile's row never
-  panics. The press is only given tiles of one size, and films that fit them.
-- The press's rota hands out each plot once and in order, counts no more sheets saved than tiled or
-  tiled than handed out, and limits those under way. It sends no renderer away until every sheet is
-  tiled. That each piece of a sheet is encoded once, and that the threads use the rota rightly and
-  all finish, is only tested.
+  panics.
+- The press's rota hands out each plot once and in order, counts no more pages saved than tiled or
+  tiled than handed out, and limits how far plotting and encoding get ahead of the disk. It sends no
+  renderer away until every page is tiled. That each piece of a page is encoded once, and that the
+  threads use the rota rightly and all finish, is only tested.
 - The color margins are wide enough (src/margins.stet). If an ink's estimated strength and shade
   are within their slacks, a channel that's trusted rounds as the exact one does, in any palette.
   That the coloring applies those margins is only tested.
@@ -80,7 +121,7 @@ Checked on every run, and proved only because of that:
   those are its last points is proved. That the sketch tells a good sheet from a bare one is only
   tested.
 - The program stops if a thread gives the rota a tile that it doesn't expect or ends another
-  sheet's turn, or if a film doesn't fit its sheet.
+  page's turn.
 
 Only tested:
 - A code's letters stand for the right coefficients, so different codes are different maps.
@@ -95,11 +136,15 @@ Only tested:
   that each channel's real error is at most half of its margin.
 - The same seed gives the same bytes, on one core or several. Other paper gets the same maps, and
   the same pixels as far as it reaches.
+- A present's pages join with no seam, and a shared strip is the same on both, pixel for pixel.
+- A box is read and reported rightly, and has its sheet's design whatever the other boxes' sizes. At
+  4 inches its first page is that sheet.
 - A sheet isn't nearly bare, and is a valid PNG of its paper's size.
 - Sheets go in the folder that you name, even through a link, and nowhere else.
 - Ctrl-C, SIGTERM or SIGHUP stops a run even while nobody is reading its report.
 - Sheets are saved and reported in order, and a sheet's name never holds part of one. A failed
-  write, a closed pipe, Ctrl-C, SIGTERM or SIGHUP leaves no unfinished file either.
+  write, a closed pipe, Ctrl-C, SIGTERM or SIGHUP leaves no unfinished file either. The same goes
+  for each of a present's pages.
 
 That last promise doesn't cover any other signal, such as `kill -9` or Ctrl-\, a second Ctrl-C, a
 crash or a power cut, or a disk that refuses the removal or stalls for five seconds after a signal.
