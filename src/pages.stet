@@ -60,7 +60,9 @@ pub proof fn neighbors_share_a_strip(page: Page, next: Page) {
 // Fills in one tile's width of the page's row y. The rest of that row repeats it.
 fn Page.draw(self, tile: Tile, y: Size, edit rgb: [u8]) {
   tile.draw((@top() + y) % tile.side, edit rgb)
-  rgb.rotate_left(3 * (@left() % tile.side))
+
+  // Even a rotation by nothing takes time, which would slow plain sheets.
+  if @column > 0 { rgb.rotate_left(3 * (@left() % tile.side)) }
 }
 
 pub fn Page.piece(self, tile: Tile, number: Size) -> png.Piece {
