@@ -1,9 +1,9 @@
 # Notes
 
 ## Open questions about the spec
-- Should the grid allow for the rim that a printer can't reach along its outer edges? The ticket's
-  formula doesn't, so neither does the program. `--box 159x110x20` has a 290 x 209 mm cut on one A4
-  page, and that cut takes in some of the white rim unless it's printed borderless.
+- Should `--map` print a map that stays chaotic but draws a mere wire, such as RREIUNNIYPOF? It's
+  refused, since the check that keeps rule 4 can't tell it from one that has settled down. No name
+  from a report is affected.
 
 ## Rules that must always hold
 1. The same seed gives me the same sheets, byte for byte.
@@ -19,9 +19,14 @@
    pixel for pixel.
 8. A box's pages never depend on the other boxes' sizes.
 9. Without `--box`, every run's report and sheets are as they were before there were boxes, byte for
-   byte, and no slower.
+   byte, and no slower. That's for runs that name no map.
+10. A named map's sheet or pages are, byte for byte, what I'd get if the search had put that map in
+    that place.
+11. Without `--map`, every run's report and files are as they were before maps could be named, byte
+    for byte, and no slower.
 
-What these rules and those below say of a sheet holds for each of a present's pages too.
+What these rules and those below say of a sheet holds for each of a present's pages too. Rules
+3 to 5 hold for named maps as well.
 
 ## Other rules
 - A seed's sheets also depend on `--candidates`, since a longer search may find better maps. Asking
@@ -34,13 +39,22 @@ What these rules and those below say of a sheet holds for each of a present's pa
   4 inch repeat, its first page has exactly that sheet's pixels.
 - A box's sides may have leading zeros, which the report and the file names leave out.
 - A box gets the grid with the fewest pages, and on a tie, the fewest across.
+- A grid makes no allowance for the printer's rim at its outer edges, since the cut has 30 mm to
+  spare.
 - A badly written box, `--box` with `--sheets` and a box of more than 64 pages are refused before
   any report, file or folder is made. The last names a larger paper that would do, or says that none
   would.
+- Named maps take the first places, in the order given, and the search's winners fill the rest, best
+  first. A winner that was also named is passed over, but still counts in the search's line.
+- A name is refused if it's badly written or given twice, or if its map fails its trial, or has
+  flown apart or draws too little by the end of its plot. So are more names than places. All of
+  that comes before any report, file or folder is made.
+- A named map isn't ranked, so it may be printed though the search would have thought it too thin.
 - No palette is used twice until all ten have been.
 - If too few maps are fit to print, the sheets for those that are still get saved. The earliest
-  boxes get all their pages, the rest get no line, and "only made 1 of 2" counts boxes.
-- Sheets are saved and reported in the order of their rank, and a box's pages row by row from the
+  boxes get all their pages, the rest get no line, and "only made 1 of 2" counts boxes. It counts
+  those with named maps too.
+- Sheets are saved and reported in the order of their places, and a box's pages row by row from the
   top left. If one can't be saved, no later one is.
 - A box's line is printed with its first page's, so there's none if that page can't be saved.
 - If the report's reader goes away, as with `| head`, the run stops quietly with exit code 141.
