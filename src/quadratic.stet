@@ -54,3 +54,23 @@ pub fn Code.letters(self) -> Text {
   for digit in @digits { letters.push('A' + digit) }
   letters
 }
+
+Code is Shown {
+  fn text(self) -> Text { @letters() }
+}
+
+pub Code is FromText {
+  misfit = "must be twelve capital letters from A to Y, as in PGTKKKYKCBPK"
+
+  fn read(text: Str) -> Code? {
+    if text.size != 12 { return none }
+
+    var digits: [Digit; 12] = [0; 12]
+    for i, letter in text.bytes {
+      if letter is not 'A'..='Y' { return none }
+      digits[i] = letter - 'A'
+    }
+
+    Code { digits }
+  }
+}

@@ -11,6 +11,26 @@ test "letters stand for tenths, from A to Y" {
   expect code.letters() == "AMYNLBXMMMMC"
 }
 
+test "a code is read back from its letters" (code: Code) {
+  expect Code.read(code.letters()) == code
+}
+
+test "a name has just twelve letters" {
+  size = each(0..30)
+  expect (Code.read("M".repeat(size)) is not none) == (size == 12)
+}
+
+test "only the capitals from A to Y are read, in every position" {
+  position = each(0..12)
+  for byte in 0..128 {
+    name = "M".repeat(position) + "{Char(u8(byte))}" + "M".repeat(11 - position)
+    expect (Code.read(name) is not none) == "ABCDEFGHIJKLMNOPQRSTUVWXY".has(u8(byte))
+  }
+}
+
+// One has twelve bytes, and the other twelve characters.
+expect Code.read("PGTKKKYKCBÉ") is none and Code.read("PGTKKKYKCBPÉ") is none
+
 test "every letter is drawn about equally often in every position" {
   var rng = random.new(1), counts = [[0; 25]; 12]
   for _ in 0..10_000 {
