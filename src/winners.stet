@@ -22,16 +22,40 @@ pub type Winner {
 
 const closing_points = 1 << 16
 
-// Returns the first `count` different maps that last for `points` points, or all that do if there
-// are fewer. Every code in `ranked` has to have passed its trial.
-pub fn choose(ranked: [Code], count: Int, points: Size) -> List<Winner> {
+pub table Flaw | complaint: LogLine {
+  repeated     | "is given twice, but each sheet or present needs its own map"
+  not_chaotic  | "isn't chaotic: it flies apart, collapses to a point or settles into a loop"
+  unfit        | "isn't fit to print: it's chaotic at first, but flies apart or ends up drawing too little"
+}
+
+pub data Refusal { code: Code, flaw: Flaw }
+
+// Makes a winner of each map that was asked for by name, or refuses them all. They get the same
+// trial and rehearsal as a search's maps do.
+pub fn named(codes: [Code], points: Size) -> List<Winner> {
+  for i, code in codes {
+    if codes[..i].has(code) { fail Refusal { code, flaw: :repeated } }
+    if trial.judge(code.map()) is not :chaotic(_) { fail Refusal { code, flaw: :not_chaotic } }
+  }
+
+  var winners = List<Winner>()
+  for i, rehearsed in take rehearse(codes, points) {
+    winners.push(rehearsed else fail Refusal { code: codes[i], flaw: :unfit })
+  }
+
+  winners
+}
+
+// Fills `count` places with the favorites, and then with the first other maps that last for
+// `points` points, as far as those go. Every code in `ranked` has to have passed its trial.
+pub fn choose(ranked: [Code], count: Int, points: Size, favorites: [Winner] = []) -> List<Winner> {
   claim every i in 0..result.size {
     every j in 0..i { result[i].code != result[j].code }
   }
 
   claim every winner in result { winner.route.points == points }
 
-  var winners = List<Winner>(), tried = 0
+  var winners = copy favorites, tried = 0
   while winners.size < count and tried < ranked.size {
     codes = ranked[tried..].first_items(with_understudies(min(count - winners.size, ranked.size)))
     tried += codes.size
