@@ -21,10 +21,15 @@ const most_pages_per_box = 64
 // Give --box once for each present, with its three sides in any order, as in --box 330x200x120.
 // Each gets its own map, a repeat that suits its size, and as many pages as it takes to wrap it, up
 // to 64. Print them at full size, and overlap neighbors by 15 mm so that the pattern matches.
+//
+// Give --map once for each favorite, by its name in a report, as in --map PGTKKKYKCBPK. It works
+// with any seed. Favorites take the first sheets or boxes in the order given, and the search fills
+// the rest. Colors and angle still go by the seed and the place.
 data Options {
   seed: u64?,                   // the same seed gives the same sheets (random by default)
   sheets: Count?,               // how many sheets to make (6 by default)
   boxes: List<Present>,         // a present's sides, each from 1 to 2000 mm (in place of --sheets)
+  maps: List<Code>,             // a favorite map's name, which is twelve letters from A to Y
   paper: Paper = :a4,           // the size of each sheet or page
   out: cli.File?,               // the folder to save them in (this one by default)
   candidates: Count = 100_000,  // how many random maps to screen
@@ -37,6 +42,7 @@ Options is cli.Cli {
   seed as "-s --seed",
   sheets as "-n --sheets",
   boxes as "--box LxWxH",
+  maps as "--map NAME",
   paper as "-p --paper",
   out as "-o --out DIR"
 }
@@ -58,6 +64,10 @@ fn read_options() -> Options {
     if not fits(box, options.paper) { fail cli.invalid("giftwrap", too_large(box, options.paper)) }
   }
 
+  if options.maps.size > options.sheet_count() {
+    fail cli.invalid("giftwrap", too_many_maps(options))
+  }
+
   options
 }
 
@@ -73,9 +83,16 @@ fn too_large(box: Present, paper: Paper) -> LogLine {
   "--box {box} needs {needed} pages, and the most is {most_pages_per_box}; {advice}"
 }
 
+fn too_many_maps(options: Options) -> LogLine {
+  advice: LogLine = if options.boxes.is_empty() { "try more --sheets" } else { "give each a --box" }
+  places = options.sheet_count()
+  "--map names {options.maps.size} maps, but there's only room for {places}; {advice}"
+}
+
 data TooFewWinners { found: Int }
 
 fn run(options: Options) {
+  favorites = winners.named(options.maps, points_per_sheet)
   folder: Path = options.out?.path() else "."
   io.make_folders(folder)
   seed = options.seed else u64(Random.below(1_000_000_000))
@@ -85,9 +102,9 @@ fn run(options: Options) {
 
   // The rehearsals leave most cores idle, so those get the films ready.
   core_count = cores.count()
-  film_count = min(min(options.sheet_count(), ranked.size), core_count)
+  film_count = min(min(options.sheet_count(), favorites.size + ranked.size), core_count)
   (chosen, films) = parallel.both_complete(
-    () => winners.choose(ranked, options.sheet_count(), points_per_sheet),
+    () => winners.choose(ranked, options.sheet_count(), points_per_sheet, favorites),
     () => parallel.filled_by(film_count, _ => sheets.blank_film()),
   )
 
@@ -116,6 +133,8 @@ fn main() -> u8 {
         1,
         "giftwrap: only made {few.found} of {options.sheet_count()}; try more --candidates",
       )
+      winners.Refusal(refusal) =>
+        io.report(2, "giftwrap: --map {refusal.code} {refusal.flaw.complaint}")
       io.Error(reason) => io.report(3, "giftwrap: {reason}")
       press.ReaderLeft(_) => 141  // Any command that's stopped by a closed pipe gives this.
       press.Interrupted(by) => end_by(by.signal)

@@ -32,11 +32,11 @@ test "a bad option is refused before any work" with scenarios {
   })
 }
 
-// Returns the message.
-fn refusal_of(arguments: Str) -> Text {
+// Returns the message, which has to name `option`.
+fn refusal_of(arguments: Str, option: Str = "--box") -> Text {
   refusal = run_command("--seed 1 --out paper {arguments}")
   expect (refusal.exit_code, refusal.stdout) == (2, "")
-  expect refusal.stderr.contains("--box")
+  expect refusal.stderr.contains(option)
   refusal.stderr
 }
 
@@ -74,5 +74,42 @@ test "boxes that get no map get no line, and are counted as boxes" with scenario
         stdout: "seed 1\nscreened 1: 1 flew apart, 0 collapsed to a point, 0 settled into a loop, 0 chaotic\n",
         stderr: "giftwrap: only made 0 of 2; try more --candidates\n",
       }
+  })
+}
+
+test "a badly written name is refused" with scenarios {
+  arguments = each(
+    "--map PGTKKKYKCBPZ",
+    "--map PGTKKKYKCBP",
+    "--map PGTKKKYKCBPKA",
+    "--map pgtkkkykcbpk",
+    "--map PGTKKKYKCBPK,BMLRKUCQFQJX",
+    "--map PGTKKKYKCBPK --map 123456789012",
+    "--map=",
+    "--map",
+  )
+  with_tool(() => { _ = refusal_of(arguments, "--map") })
+}
+
+test "more names than places are refused, with advice" with scenarios {
+  two = "--map PGTKKKYKCBPK --map BMLRKUCQFQJX"
+  five = "--map TWHMLFEVQYCM --map INSLBPKXPQTN --map PEJNXDKDMTWD --map BOTOTOBRPUPS "
+    + "--map RLQPVEWIYKBP"
+  (arguments, message) = each(
+    ("--box 50x50x50 {two}", "2 maps, but there's only room for 1; give each a --box"),
+    ("-n 1 {two}", "2 maps, but there's only room for 1; try more --sheets"),
+    ("{two} {five}", "7 maps, but there's only room for 6; try more --sheets"),
+  )
+  with_tool(() => { expect refusal_of(arguments, "--map").contains(message) })
+}
+
+test "a map that can't be printed is refused, with the reason" with scenarios {
+  (name, reason) = each(
+    ("PGTKKKYKCBPK", "is given twice"),
+    ("YYYYYYYYYYYY", "isn't chaotic"),
+    ("BNSBFYTQHLBV", "isn't fit to print"),
+  )
+  with_tool(() => {
+    expect refusal_of("--map PGTKKKYKCBPK --map {name}", "--map").contains("--map {name} {reason}")
   })
 }
