@@ -1,29 +1,10 @@
 #!/usr/bin/env python3
 # Wraps presents with the built program at full size, and joins their pages.
 import hashlib
-import os
-import re
-import shutil
-import subprocess
 
-from runs import check_sheet, pin, run
+from runs import SEARCHES, check_refused, check_sheet, pin, wrap
 
 STRIP = 180
-SEARCHES = {
-    "--seed 1": "seed 1\nscreened 100000: 76258 flew apart, 14777 collapsed to a point, "
-                "7148 settled into a loop, 1817 chaotic\n",
-    "--seed 7": "seed 7\nscreened 100000: 76329 flew apart, 14694 collapsed to a point, "
-                "7118 settled into a loop, 1859 chaotic\n",
-    "--seed 1 --candidates 400": "seed 1\nscreened 400: 312 flew apart, 59 collapsed to a point, "
-                                 "25 settled into a loop, 4 chaotic\n",
-}
-
-
-def wrap(arguments, **options):
-    """Returns the report, and the files in its order."""
-    printed, files = run("paper", *arguments.split(), **options)
-    shutil.rmtree("paper")
-    return printed, [files[name] for name in re.findall(r"^(\S+\.png): ", printed, re.M)]
 
 
 def check_joins(pages, paper, across, repeat):
@@ -134,11 +115,6 @@ assert digest == "5b5e01e246b51b953011c23c1275d1fa019c193a1928e925084898c2ca75b1
 printed, files = wrap("--seed 1 --box 2000x500x230 --box 1x1x1")
 assert "pages 8 across by 8 down" in printed and len(set(files)) == 65, printed
 
-# A refusal comes before any report, file or folder.
 for arguments in ["--box 100x100x100 --box 200x0x50", "--sheets 6 --box 100x100x100",
                   "--box 50x50x50 --box 2000x500x240"]:
-    before = os.listdir()
-    command = [os.environ["PROGRAM"], "--seed", "1", "--out", "paper", *arguments.split()]
-    done = subprocess.run(command, capture_output=True, text=True)
-    assert (done.returncode, done.stdout, os.listdir()) == (2, "", before), done
-    assert "--box" in done.stderr, done
+    check_refused(arguments, "--box")

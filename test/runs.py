@@ -1,6 +1,7 @@
 # Runs the built program for the scripts beside this file, and reads what it saves.
 import os
 import re
+import shutil
 import struct
 import subprocess
 import zlib
@@ -9,16 +10,42 @@ from pathlib import Path
 
 PAPER_MM = {"a4": (210, 297), "a3": (297, 420), "a2": (420, 594),
             "letter": (215.9, 279.4), "tabloid": (279.4, 431.8)}
+SEARCHES = {
+    "--seed 1": "seed 1\nscreened 100000: 76258 flew apart, 14777 collapsed to a point, "
+                "7148 settled into a loop, 1817 chaotic\n",
+    "--seed 7": "seed 7\nscreened 100000: 76329 flew apart, 14694 collapsed to a point, "
+                "7118 settled into a loop, 1859 chaotic\n",
+    "--seed 1 --candidates 400": "seed 1\nscreened 400: 312 flew apart, 59 collapsed to a point, "
+                                 "25 settled into a loop, 4 chaotic\n",
+    "--seed 1 --candidates 1": "seed 1\nscreened 1: 1 flew apart, 0 collapsed to a point, "
+                               "0 settled into a loop, 0 chaotic\n",
+}
 
 
-def run(folder, *arguments, exit_code=0, **options):
+def run(folder, *arguments, exit_code=0, error_has="", **options):
     """Returns what the program printed, and the files that it saved."""
     done = subprocess.run([os.environ["PROGRAM"], "--out", folder, *arguments],
                           capture_output=True, text=True, **options)
-    assert done.returncode == exit_code, done
+    assert done.returncode == exit_code and error_has in done.stderr, done
     files = {path.name: path.read_bytes() for path in Path(folder).iterdir()}
     assert sorted(re.findall(r"^(\S+\.png): ", done.stdout, re.M)) == sorted(files), done
     return done.stdout, files
+
+
+def wrap(arguments, **options):
+    """Returns the report, and the files in its order."""
+    printed, files = run("paper", *arguments.split(), **options)
+    shutil.rmtree("paper")
+    return printed, [files[name] for name in re.findall(r"^(\S+\.png): ", printed, re.M)]
+
+
+def check_refused(arguments, option):
+    """A refusal names its option, and comes before any report, file or folder."""
+    before = os.listdir()
+    command = [os.environ["PROGRAM"], "--seed", "1", "--out", "paper", *arguments.split()]
+    done = subprocess.run(command, capture_output=True, text=True)
+    assert (done.returncode, done.stdout, os.listdir()) == (2, "", before), done
+    assert option in done.stderr, done
 
 
 def check_sheet(file, paper):

@@ -1,0 +1,83 @@
+#!/usr/bin/env python3
+# Asks the built program for maps by name, at full size.
+import re
+
+from runs import SEARCHES, check_refused, check_sheet, pin, wrap
+
+
+def check(search, arguments, lines, paper="a4", **options):
+    printed, files = wrap(f"{search} {arguments}", **options)
+    assert printed == SEARCHES[search] + "".join(f"{line}\n" for line in lines), printed
+    for file in files:
+        check_sheet(file, paper)
+
+
+check("--seed 1", "--map PGTKKKYKCBPK", [
+    "wrap-1-PGTKKKYKCBPK-a4.png: map PGTKKKYKCBPK, exponent 0.244, sherbet",
+    "wrap-1-TWHMLFEVQYCM-a4.png: map TWHMLFEVQYCM, exponent 0.063, peony",
+    "wrap-1-INSLBPKXPQTN-a4.png: map INSLBPKXPQTN, exponent 0.102, aurora",
+    "wrap-1-PEJNXDKDMTWD-a4.png: map PEJNXDKDMTWD, exponent 0.140, holly",
+    "wrap-1-BOTOTOBRPUPS-a4.png: map BOTOTOBRPUPS, exponent 0.045, porcelain",
+    "wrap-1-RLQPVEWIYKBP-a4.png: map RLQPVEWIYKBP, exponent 0.107, lagoon",
+])
+check("--seed 7", "--paper a3 --sheets 3 --map INSLBPKXPQTN --map TWHMLFEVQYCM", [
+    "wrap-7-INSLBPKXPQTN-a3.png: map INSLBPKXPQTN, exponent 0.102, porcelain",
+    "wrap-7-TWHMLFEVQYCM-a3.png: map TWHMLFEVQYCM, exponent 0.063, midnight",
+    "wrap-7-PGTKKKYKCBPK-a3.png: map PGTKKKYKCBPK, exponent 0.244, sherbet",
+], paper="a3")
+check("--seed 1", "--box 198x129x20 --box 35x49x49 --map PGTKKKYKCBPK", [
+    "box 198x129x20: cut 328 x 248 mm, pages 2 across by 1 down, repeat 4 in",
+    "wrap-1-PGTKKKYKCBPK-a4-198x129x20-r1c1.png: map PGTKKKYKCBPK, exponent 0.244, sherbet",
+    "wrap-1-PGTKKKYKCBPK-a4-198x129x20-r1c2.png: map PGTKKKYKCBPK, exponent 0.244, sherbet",
+    "box 49x49x35: cut 198 x 114 mm, pages 1 across by 1 down, repeat 1 in",
+    "wrap-1-TWHMLFEVQYCM-a4-49x49x35-r1c1.png: map TWHMLFEVQYCM, exponent 0.063, peony",
+])
+check("--seed 1 --candidates 1", "--sheets 2 --map BMLRKUCQFQJX --map PHODLTFPTRRP", [
+    "wrap-1-BMLRKUCQFQJX-a4.png: map BMLRKUCQFQJX, exponent 0.188, sherbet",
+    "wrap-1-PHODLTFPTRRP-a4.png: map PHODLTFPTRRP, exponent 0.067, peony",
+])
+check("--seed 1 --candidates 400", "--sheets 3 --map PGTKKKYKCBPK", [
+    "wrap-1-PGTKKKYKCBPK-a4.png: map PGTKKKYKCBPK, exponent 0.244, sherbet",
+    "wrap-1-EEPHMOTLCTEE-a4.png: map EEPHMOTLCTEE, exponent 0.416, peony",
+], exit_code=1, error_has="only made 2 of 3")
+
+
+def maps_in(report):
+    return list(dict.fromkeys(re.findall(r"map (\w{12}),", report)))
+
+
+def naming(names):
+    return " ".join(f"--map {name}" for name in names)
+
+
+# Naming a search's first winners changes no byte. Nor does naming them all to a search that never
+# draws them.
+for places in ["--seed 1 -n 12", "--seed 7 -p letter --box 198x129x20 --box 50x50x50 --box 9x9x9"]:
+    printed, files = wrap(places)
+    names = maps_in(printed)
+    assert wrap(f"{places} {naming(names[:2])}") == (printed, files), places
+    assert wrap(f"{places} --candidates 1 {naming(names)}", preexec_fn=pin)[1] == files, places
+
+# A winner that's named moves to the front and isn't printed again, so later places are unchanged.
+(plain, sheets), (printed, files) = wrap("--seed 1"), wrap("--seed 1 --map PEJNXDKDMTWD")
+assert maps_in(printed) == [maps_in(plain)[rank] for rank in [2, 0, 1, 3, 4, 5]], printed
+assert files[3:] == sheets[3:]
+
+# If it's the search's only winner, nothing is left for a second place.
+wrap("--seed 1 --candidates 400 -n 2 --map EEPHMOTLCTEE", exit_code=1, error_has="only made 1 of 2")
+
+# The search draws this map, and leaves it out of its ranking as too thin.
+check_sheet(wrap("--seed 1 -n 1 --map HSVFCKQBBFWA")[1][0], "a4")
+
+for arguments in [
+    "--map PGTKKKYKCBPZ",
+    "--map PGTKKKYKCBP",
+    "--box 50x50x50 --map PGTKKKYKCBPK --map BMLRKUCQFQJX",
+    "--map PGTKKKYKCBPK --map BMLRKUCQFQJX --map PGTKKKYKCBPK",
+    "--map YYYYYYYYYYYY",                     # It flies apart in its trial.
+    "--map MMMMMMMMMMMM",                     # It collapses to a point.
+    "--map PGTKKKYKCBPK --map BNSBFYTQHLBV",  # The second flies apart after its trial.
+    "--box 50x50x50 --map KUQWUVGXBIYR",      # It falls into a loop after its trial.
+    "--map RREIUNNIYPOF",                     # It draws a mere wire.
+]:
+    check_refused(arguments, "--map")
