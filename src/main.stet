@@ -59,6 +59,8 @@ fn read_options() -> Options {
     }
   }
 
+  claim if succeeds { result.maps.size <= result.sheet_count() }
+
   options = cli.read<Options>("giftwrap")
   for box in options.boxes {
     if not fits(box, options.paper) { fail cli.invalid("giftwrap", too_large(box, options.paper)) }
@@ -92,6 +94,24 @@ fn too_many_maps(options: Options) -> LogLine {
 data TooFewWinners { found: Int }
 
 fn run(options: Options) {
+  proved require options.maps.size <= options.sheet_count()
+
+  // A name that's refused leaves no folder, report or file.
+  claim before io.make_folders(_, _) { winners.named returned _ }
+  claim before Console.print(_) { winners.named returned _ }
+
+  // The named maps go to the press first, in the order given, and no map goes twice.
+  claim before press.print(designs, _, _, _) {
+    options.maps.size <= designs.size <= options.sheet_count()
+      and every i, code in options.maps { designs[i].winner.code == code }
+  }
+
+  claim before press.print(designs, _, _, _) {
+    every i in 0..designs.size {
+      every j in 0..i { designs[i].winner.code != designs[j].winner.code }
+    }
+  }
+
   favorites = winners.named(options.maps, points_per_sheet)
   folder: Path = options.out?.path() else "."
   io.make_folders(folder)

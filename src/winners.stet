@@ -19,8 +19,21 @@ pub type Winner {
   claim identical(@route.map, @code.map()) and trial.stays_bounded(@route.map, 4096 + @route.points)
   // It hasn't settled down by then, since its closing points still fill the frame.
   claim looks.detail_of(@frame, @route.closing(65_536)) is not none
+  claim frame.around(@route.closing(65_536)) is some(fitted) and identical(fitted, @frame)
 
 const closing_points = 1 << 16
+
+// A winner has no trace of whether it was named or found, or of what was rehearsed beside it.
+pub proof fn code_decides_winner(one: Winner, other: Winner) {
+  require one.code == other.code and one.route.points == other.route.points
+  claim identical(one, other)
+}
+
+pub spec fn are_different(winners: [Winner]) -> Bool {
+  every i in 0..winners.size {
+    every j in 0..i { winners[i].code != winners[j].code }
+  }
+}
 
 pub table Flaw | complaint: LogLine {
   repeated     | "is given twice, but each sheet or present needs its own map"
@@ -33,13 +46,24 @@ pub data Refusal { code: Code, flaw: Flaw }
 // Makes a winner of each map that was asked for by name, or refuses them all. They get the same
 // trial and rehearsal as a search's maps do.
 pub fn named(codes: [Code], points: Size) -> List<Winner> {
+  claim if succeeds { result.size == codes.size and are_different(result) }
+  claim if succeeds {
+    every i, winner in result { winner.code == codes[i] and winner.route.points == points }
+  }
+
   for i, code in codes {
+    invariant every k in 0..i {
+      every j in 0..k { codes[k] != codes[j] }
+    }
+
     if codes[..i].has(code) { fail Refusal { code, flaw: :repeated } }
     if trial.judge(code.map()) is not :chaotic(_) { fail Refusal { code, flaw: :not_chaotic } }
   }
 
   var winners = List<Winner>()
   for i, rehearsed in take rehearse(codes, points) {
+    invariant winners.size == i and every k in 0..i { winners[k].code == codes[k] }
+
     winners.push(rehearsed else fail Refusal { code: codes[i], flaw: :unfit })
   }
 
@@ -49,10 +73,10 @@ pub fn named(codes: [Code], points: Size) -> List<Winner> {
 // Fills `count` places with the favorites, and then with the first other maps that last for
 // `points` points, as far as those go. Every code in `ranked` has to have passed its trial.
 pub fn choose(ranked: [Code], count: Int, points: Size, favorites: [Winner] = []) -> List<Winner> {
-  claim every i in 0..result.size {
-    every j in 0..i { result[i].code != result[j].code }
-  }
-
+  proved require favorites.size <= count and are_different(favorites)
+  proved require every favorite in favorites { favorite.route.points == points }
+  claim favorites.size <= result.size <= count and are_different(result)
+  claim every i, favorite in favorites { identical(result[i], favorite) }
   claim every winner in result { winner.route.points == points }
 
   var winners = copy favorites, tried = 0
@@ -76,26 +100,32 @@ fn with_understudies(needed: Int) -> Int { (needed + needed / 8 + 2).round_up(ro
 // Some maps are chaotic for a long while, and then fly apart or fall into a loop. So this follows
 // the very orbits that will be plotted, and gives none for any that's unfit to print at the end.
 fn rehearse(codes: [Code], points: Size) -> List<Winner?> {
-  claim have_points(result, points)
+  claim are_rehearsals(result, codes, points)
 
   groups = parallel.filled_by(codes.size.ceil_div(routes.width), number => {
     rehearse_group(codes.chunk_up_to(number, routes.width), points)
   })
 
-  prove every group in groups { have_points(group, points) }
-  groups.flatten()
+  var rehearsed = List<Winner?>()
+  for number, group in groups {
+    invariant are_rehearsals(rehearsed, codes.first_items(number * routes.width), points)
+
+    rehearsed.extend(group)
+  }
+
+  rehearsed
 }
 
 fn rehearse_group(codes: [Code], points: Size) -> List<Winner?> {
-  claim have_points(result, points)
+  claim are_rehearsals(result, codes, points)
 
   followed = routes.follow(codes.map(code => code.map()), points)
   parallel.filled_by(codes.size, lane => admit(codes[lane], try followed[lane]))
 }
 
-spec fn have_points(rehearsed: [Winner?], points: Size) -> Bool {
-  every outcome in rehearsed {
-    if outcome is some(winner) { winner.route.points == points }
+spec fn are_rehearsals(rehearsed: [Winner?], codes: [Code], points: Size) -> Bool {
+  rehearsed.size == codes.size and every i, outcome in rehearsed {
+    if outcome is some(winner) { winner.code == codes[i] and winner.route.points == points }
   }
 }
 
