@@ -56,6 +56,7 @@ pub simd fn follow(maps: [Quadratic], points: Size) -> List<Route?> {
     done = stretch * stretch_steps
     note_waypoints(edit trails, Points { x, y })
     for step in 0..min(stretch_steps, points - done) {
+      // Each lane is still on its own map's orbit.
       invariant row.lead_to(x, y, total_steps + done + step)
 
       row.advance_watched(

@@ -80,6 +80,8 @@ inline fn Pool.close_gaps(edit self, stage: ProofOnly<Int>, has_companions: Proo
   spec var done = 0
   for row in 0..kept.ceil_div(width) {
     invariant done == min(row * width, kept) and movers.are_before_cursor(marks)
+
+    // There's a map left to move for each gap that's left.
     invariant is_balanced(marks, kept, done, movers.cursor)
 
     var gaps =
@@ -162,6 +164,7 @@ inline fn Movers.next(edit self, blocks: [Block], marks: ProofOnly<List<u16>>) -
     invariant every slot in @cursor..old @cursor { not stays(marks, slot) }
     decreases @row
 
+    // This row has no map left to move.
     prove every slot in @row * width..@cursor { not stays(marks, slot) }
 
     @cursor = proof_only(@row * width)

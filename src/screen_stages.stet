@@ -58,6 +58,8 @@ simd fn Block.measure(edit self, maps: Maps<width>, stage: ProofOnly<Int>) {
 
     for step in 0..leg_steps {
       invariant maps.lead_to(x, y, from + leg * leg_steps + step)
+
+      // The flags say which orbits have stayed bounded so far.
       invariant maps.are_flagged(inside, from, from + leg * leg_steps + step)
       invariant are_companions(companion_x, companion_y, maps, legs_done + leg, step)
 
@@ -78,6 +80,8 @@ simd fn Block.measure(edit self, maps: Maps<width>, stage: ProofOnly<Int>) {
   add_logarithms(edit @growth, stretch)
   @end_stage(x, y, inside, nearest)
   @companions = Points { x: companion_x, y: companion_y }
+
+  // The flags and the nearest returns decide which maps stay.
   proof results_follow(self, maps, stage, inside, nearest)
 }
 
