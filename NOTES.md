@@ -18,8 +18,8 @@
 7. A present's pages cover its cut, and join with no seam: a shared strip is the same on both pages,
    pixel for pixel.
 8. A box's pages never depend on the other boxes' sizes.
-9. Without `--box`, every run's report and sheets are as they were before there were boxes, byte for
-   byte, and no slower. That's for runs that name no map.
+9. Without `--box` or `--map`, every run's report and sheets are as they were before there were
+   boxes, byte for byte, and no slower.
 10. A named map's sheet or pages are, byte for byte, what I'd get if the search had put that map in
     that place.
 11. Without `--map`, every run's report and files are as they were before maps could be named, byte

@@ -53,6 +53,28 @@ To print and join them:
 5. Measure out the cut, which may lie either way round on the joined pages. If it only just fits, it
    takes in some of the white rim at the outer edges. Fold that under, or use larger paper.
 
+## Printing a favorite again
+Give `--map` once for each favorite, with its name from a report: twelve capital letters, each from
+A to Y. It works with any seed, and the search needn't have drawn that map.
+
+    tmp/giftwrap --seed 1 -n 2 --map PGTKKKYKCBPK --out tmp/paper
+
+After the search's two lines, that prints:
+
+    wrap-1-PGTKKKYKCBPK-a4.png: map PGTKKKYKCBPK, exponent 0.244, sherbet
+    wrap-1-TWHMLFEVQYCM-a4.png: map TWHMLFEVQYCM, exponent 0.063, peony
+
+- **Favorites take the first places,** whether those are sheets or boxes, in the order given. The
+  search's other winners fill the rest, best first. There are still as many places as `--sheets`, or
+  as boxes, or else six.
+- **Colors and angle** go by the seed and the place. To get those again too, give the seed that's in
+  the old file's name, and put the map in the same place.
+- **The search always runs,** and its line counts only its own candidates. If it can't fill the other
+  places, "only made 2 of 3" counts the favorites too.
+- **A name is refused** if it's badly written or given twice, or if its map isn't chaotic, flies
+  apart later or ends up drawing too little. So are more names than places. The exit code is then 2,
+  and no report, file or folder is made.
+
 ## How it works
 A map is x' = a₀ + a₁x + a₂x² + a₃xy + a₄y + a₅y², and y' is the same with a₆ to a₁₁. Its name gives
 the twelve coefficients, from A for -1.2 to Y for 1.2, as in J. C. Sprott's *Strange Attractors*.
@@ -64,7 +86,8 @@ the twelve coefficients, from A for -1.2 to Y for 1.2, as in J. C. Sprott's *Str
 3. **The winners** (src/looks.stet, src/winners.stet) are the chaotic maps whose sketches have the
    most detail, leaving out any that would fly apart or settle down while being plotted. To
    find those, eight orbits at a time are followed to their ends, and leave waypoints
-   (src/routes.stet).
+   (src/routes.stet). A named map isn't ranked, but takes the same trial and is followed in the same
+   way, before the search begins.
 4. **A plot** (src/exposure.stet) retraces eight stretches of one orbit at once, from its waypoints.
 5. **A sheet** (src/sheets.stet) repeats the plot in two sizes, in one of ten palettes. Colors are
    estimated in single precision, and worked out exactly where that might change a byte
@@ -99,7 +122,13 @@ Proved:
   A map is only refused a route if it really leaves the bounds. Each stretch that a plot retraces
   has the route's own points. That a plot takes every stretch once, and stops at the route's end, is
   only tested.
-- No code wins twice in a run, and each sheet is designed from its own winner.
+- No code wins twice in a run, whether it's named, found or both, and each sheet is designed from
+  its own winner.
+- **Named maps are the first that go to the press,** in the order given, and no more sheets go than
+  there are places. A map has the same exponent, route and frame whether it was named or found. That
+  its files then have the same bytes is only tested.
+- The folder isn't made, and the report isn't begun, until every name has been accepted. That usable
+  names are accepted is only tested.
 - **A present's grid covers its cut,** in true millimeters, and no grid that does has fewer pages,
   or as many with fewer across. Its cut and the size of its tile follow the rules above. No box of
   more than 64 pages gets past the command line. That the others do is only tested.
@@ -116,15 +145,17 @@ Proved:
   That the coloring applies those margins is only tested.
 
 Checked on every run, and proved only because of that:
-- Each winner takes the plain trial again, from its code. The program stops if it isn't chaotic.
-- A winner's last 65,536 points are sketched, and it's passed over if they mark too few cells. That
-  those are its last points is proved. That the sketch tells a good sheet from a bare one is only
-  tested.
+- Each winner takes the plain trial again, from its code. The program stops if it isn't chaotic,
+  or refuses it if it was named.
+- A winner's last 65,536 points are sketched. If they mark too few cells, it's passed over, or
+  refused if it was named. That those are its last points is proved. That the sketch tells a good
+  sheet from a bare one is only tested.
 - The program stops if a thread gives the rota a tile that it doesn't expect or ends another
   page's turn.
 
 Only tested:
-- A code's letters stand for the right coefficients, so different codes are different maps.
+- A code's letters stand for the right coefficients, so different codes are different maps. A name
+  is read as the code that has those letters.
 - A seed's codes become the right maps in lanes, and each verdict is counted for its own code.
   `--check` compares every verdict of your own run with the plain trial of its code.
 - The estimate really is the Lyapunov exponent. It's compared with known values, and with one from
