@@ -108,69 +108,72 @@ With AVX2 alone they take about 0.11 s and 0.7 s. Nearly a quarter of an ordinar
 following the winners' orbits, which more cores can't shorten, since each step needs the last.
 
 ## What's proved, and what isn't
-The proofs are about calls that return. They take the plain step, `Quadratic.next`, as the meaning
-of a map, and "bounded" means within 1,000 of the origin on both axes.
+The proofs don't say that a run finishes, or never crashes. They don't follow a sheet as far as its
+file either, so its pixels, its bytes and its line in the report are only tested. They take
+`Quadratic.next` as the meaning of a map, and "bounded" means within 1,000 of the origin on both
+axes.
 
 Proved:
-- **The screen gives exactly the plain trial's verdicts,** down to each exponent's last bit, for any
-  maps in any number. Each verdict depends on its own map alone (src/verdicts.stet), so a runaway
-  never disturbs another. The proof begins at maps in lanes, and ends at their verdicts.
-- A map is only called chaotic if all 4,096 steps of its trial stayed bounded, and its estimate is
-  above 0.01. It's only said to have flown apart if a step didn't. That the maps which deserve it
-  are called chaotic is only tested.
-- **A winner's route is its own map's orbit,** which stays bounded from its first step to its last.
-  A map is only refused a route if it really leaves the bounds. Each stretch that a plot retraces
-  has the route's own points. That a plot takes every stretch once, and stops at the route's end, is
-  only tested.
-- No code wins twice in a run, whether it's named, found or both, and each sheet is designed from
-  its own winner.
-- **Named maps are the first that go to the press,** in the order given, and no more sheets go than
-  there are places. A map has the same exponent, route and frame whether it was named or found. That
-  its files then have the same bytes is only tested.
+- **Screening maps side by side gives exactly the verdicts of screening them one at a time,** down
+  to each exponent's last bit. So a runaway never disturbs another map.
+- A map is only called chaotic if it stayed bounded for all 4,096 steps of its trial, and its
+  estimated exponent is above 0.01. It's only said to have flown apart if it did. That the maps
+  which deserve it are called chaotic is only tested.
+- **A winner stays bounded to the end of its plot,** and each stretch that's plotted is from its own
+  orbit. No map is dropped for flying apart later unless it does. That a plot takes every stretch
+  once, and stops at the end, is only tested.
+- **No two sheets or presents of a run get maps of the same name,** whether you named them or the
+  search found them.
+- **Named maps get the first places,** in the order given. No run has more winners than places.
+  Counting the places, and filling the rest from the search, are only tested.
+- A map has the same exponent and orbit, and is stretched the same way, whether it was named or
+  found.
 - The folder isn't made, and the report isn't begun, until every name has been accepted. That usable
   names are accepted is only tested.
-- **A present's grid covers its cut,** in true millimeters, and no grid that does has fewer pages,
-  or as many with fewer across. Its cut and the size of its tile follow the rules above. No box of
-  more than 64 pages gets past the command line. That the others do is only tested.
-- A sheet's list of pages has each place in its grid once, row by row, and each page starts 180 dots
-  before its neighbor ends. That the pixels are drawn from those places is only tested.
-- Films, stamps and tiles have the sizes that their users need, and drawing a tile's row never
-  panics.
-- The press's rota hands out each plot once and in order, counts no more pages saved than tiled or
-  tiled than handed out, and limits how far plotting and encoding get ahead of the disk. It sends no
-  renderer away until every page is tiled. That each piece of a page is encoded once, and that the
-  threads use the rota rightly and all finish, is only tested.
-- The color margins are wide enough (src/margins.stet). If an ink's estimated strength and shade
-  are within their slacks, a channel that's trusted rounds as the exact one does, in any palette.
-  That the coloring applies those margins is only tested.
+- **A present's pages are enough to cover its cut,** counting their white rims. No grid that covers
+  it has fewer pages, or as many with fewer across. Its cut and its repeat follow the rules above.
+- A box of more than 64 pages is refused. That the others are accepted is only tested.
+- A present has one page for each place in its grid, row by row, and each starts 180 dots before
+  its neighbor ends.
+- Plots are handed out to the cores once each and in order, and there's a limit to how far drawing
+  gets ahead of a slow disk. That the threads keep to that schedule, do each piece of a page once
+  and all finish is only tested.
+- A quick estimate of a color that's far enough from a rounding boundary rounds as the exact color
+  does, in any palette (src/margins.stet). That assumes limits on the estimate's error, which are
+  only tested. So is the coloring's use of this rule.
+- The images that a pattern is built from have the right sizes, and drawing a row of the pattern
+  never crashes.
 
 Checked on every run, and proved only because of that:
-- Each winner takes the plain trial again, from its code. The program stops if it isn't chaotic,
-  or refuses it if it was named.
-- A winner's last 65,536 points are sketched. If they mark too few cells, it's passed over, or
-  refused if it was named. That those are its last points is proved. That the sketch tells a good
-  sheet from a bare one is only tested.
-- The program stops if a thread gives the rota a tile that it doesn't expect or ends another
-  page's turn.
+- Each winner takes its trial again, by itself. If it isn't chaotic, the program stops, or refuses
+  it if it was named.
+- A winner's last 65,536 points are sketched. If they cover too little, it's passed over, or refused
+  if it was named. That those are its last points is proved. That the sketch tells a good sheet from
+  a bare one is only tested.
+- The program stops if a thread hands in a pattern that wasn't expected, or finishes a page out of
+  turn.
 
 Only tested:
-- A code's letters stand for the right coefficients, so different codes are different maps. A name
-  is read as the code that has those letters.
-- A seed's codes become the right maps in lanes, and each verdict is counted for its own code.
-  `--check` compares every verdict of your own run with the plain trial of its code.
+- A name is read rightly, and its letters stand for the right coefficients, so different names are
+  different maps.
+- The screen is given the maps that the seed drew, and each verdict is counted for its own map.
+  `--check` compares every verdict of your own run with that of screening one map at a time.
 - The estimate really is the Lyapunov exponent. It's compared with known values, and with one from
   the map's derivative. Telling points from loops is also only tested.
-- Every map that's fit to print gets its turn to win, in the order of its rank.
+- The search's maps get their turns to win in the order of their rank. It leaves out some thin ones
+  that `--map` would print.
 - Ranking, adding up a plot, coloring and compressing give exactly what their plain versions in the
   tests do.
-- Inks are estimated within their slacks, which were worked out by hand. The tests measure that, and
-  that each channel's real error is at most half of its margin.
+- Color estimates keep within their limits on error, which were worked out by hand. The tests also
+  find that the real error is at most half of what's allowed for.
 - The same seed gives the same bytes, on one core or several. Other paper gets the same maps, and
   the same pixels as far as it reaches.
+- A named map's files have the same bytes as if the search had put it in that place.
 - A present's pages join with no seam, and a shared strip is the same on both, pixel for pixel.
 - A box is read and reported rightly, and has its sheet's design whatever the other boxes' sizes. At
   4 inches its first page is that sheet.
-- A sheet isn't nearly bare, and is a valid PNG of its paper's size.
+- A sheet isn't blank or a few dots, though a thin map may leave 97% of it bare.
+- A sheet is a valid PNG of its paper's size.
 - Sheets go in the folder that you name, even through a link, and nowhere else.
 - Ctrl-C, SIGTERM or SIGHUP stops a run even while nobody is reading its report.
 - Sheets are saved and reported in order, and a sheet's name never holds part of one. A failed
