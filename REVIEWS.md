@@ -39,3 +39,35 @@
 3. **How bare may a sheet be?** The tests call a sheet nearly bare at 95% of one color, but the
    program allows a little more. `--seed 1 -n 1 --map EGYQLVXHKNOA` gives a thin outline on a sheet
    that's 97% bare. The barest that I measured from `--seed 11 -n 5000` were just over 95%.
+
+## 2027-01-07, at faef34e, looking where the review above didn't
+**No bug found.** Two more things are left for the owner, below.
+
+### What was tried
+- **Many seeds.** 1,429 ordinary runs gave 8,574 different maps, and every file passed its
+  checksums. By a separate model in C, each map was still chaotic at the end of its plot, and at most
+  180 of its four million points fell outside its frame.
+- **Maps that change after their trial.** I followed all 768,670 maps that seeds 0 to 999 rank.
+  10,615 of them settle down later, 67 of those from first place, and the program refused every one
+  by name. It accepted 13 that shrink or move but stay chaotic. The two that lose the most points,
+  OXMJFNKRUWGV and JCTEXTNWGFQL, still make good sheets.
+- **Other machines.** Seven boxes of mixed repeats had the same report and bytes with `STET_CORES`
+  at ten values from 1 to 256, and without AVX-512, under valgrind.
+- **1,500 runs,** most of them upset at a random moment by a signal, a closed pipe, or their folder
+  being moved or removed. None hung, or left a hidden file or a wrong page.
+- **Waits and faults:** a report unread for over two minutes, a run suspended for as long, a report
+  sent to a socket or added to a file, and syncs and renames that fail. If the folder's own sync
+  fails, the run exits with 3 and names a sheet that is in fact there.
+- **Large runs:** a billion candidates (196 s and 1.1 GB), 2,000 sheets (28 s), and 168 A2 pages.
+  `--check` agreed, and the counts added up, on both sides of a row's and a batch's size.
+- **Odd text:** 29 values of `--out`, and numbers with signs, separators or leading zeros.
+
+### For the owner to decide
+1. **Should it be easier to get a favorite in its old colors?** README.md says to put the map in the
+   same place, but named maps always come first. `--seed 1` has BOTOTOBRPUPS fourth, in holly, and
+   `--seed 1 --map BOTOTOBRPUPS` gives it in sherbet. To get holly by name, you have to name three
+   other maps before it. Neither the file nor its name says which place it had.
+2. **Does a mirror image count as the same map?** `--seed 1 -n 2 --map PGTKKKYKCBPK --map
+   YPKBKCPKKKGT` gives two sheets of one shape, mirrored and in other colors, since the second map is
+   the first with x and y swapped. README.md only promises different names. A search is very unlikely
+   to draw such a pair, so this only matters for names that are made up.
