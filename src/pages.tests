@@ -1,7 +1,8 @@
+import random
 import ./papers { Paper }
 import ./presents { Present }
 import ./samples
-import ./winners
+import ./winners { Winner }
 
 fn sheet_for(box: Str, paper: Paper) -> Sheet {
   chosen = winners.choose([samples.code(samples.lace)], 1, 9000)
@@ -41,6 +42,26 @@ test "each page begins 180 dots before its neighbor ends, on one repeating patte
       page.draw(tile, y, edit rgb)
       row = whole.chunk((top + y) % side, 3 * side)
       expect rgb == List.filled_by(3 * side, i => row[(3 * left + i) % (3 * side)])
+    }
+  }
+}
+
+// There are few of each choice, so that runs often have some in common. The first two boxes would
+// be confused if their sides ran together in a name.
+fn draw_run(pool: [Winner], edit rng: random.Rng) -> List<Page> {
+  boxes = ["330x111x1", "330x11x11", "330x200x120"].filter_map(box => Present.read(box))
+  chosen = rng.sample(pool, 1 + rng.below(pool.size))
+  gifts: List<Present> = if rng.chance(0.5) { rng.sample(boxes, chosen.size) } else { [] }
+  (seed, paper) = ([u64(1), 11][rng.below(2)], [Paper.a4, :a3][rng.below(2)])
+  of(sheets.design(seed, chosen, paper, gifts))
+}
+
+test "pages of the same name are the same, whichever runs they came from" (draw: u64) {
+  pool = winners.named([samples.lace, "INSLBPKXPQTN", "PGTKKKYKCBPK"].map(samples.code), 9000)
+  var rng = random.new(draw), folder = Map<Text, Page>()
+  for _ in 0..60 {
+    for page in draw_run(pool, edit rng) {
+      expect folder.get_or_insert(page.file_name(), page) == page
     }
   }
 }

@@ -2,6 +2,8 @@
 # Runs the built program again and again in one folder. No run may change an earlier one's files.
 import hashlib
 import os
+import random
+import shutil
 import signal
 import subprocess
 from pathlib import Path
@@ -60,3 +62,37 @@ assert count == 18
 assert rerun("sheets", "--seed 1") == 6
 assert rerun("sheets", "--seed 1 --map PGTKKKYKCBPK") == 12
 assert rerun("sheets", "--seed 1 --candidates 200000") == 15
+
+
+def draw_run(rng):
+    """There are few choices of each option, so that runs often have some in common."""
+    places = rng.randint(1, 3)
+    boxes = rng.choices(["49x49x35", "50x50x50", "198x129x20"], k=places)
+    maps = rng.sample(["EEPHMOTLCTEE", "TUFXIHACDNMM", "PGTKKKYKCBPK"], rng.randint(0, places))
+    return " ".join([
+        f"--seed {rng.choice([1, 1, 11])} --paper {rng.choice(['a4', 'a4', 'letter'])}",
+        f"--candidates {rng.choice([1000, 3000])}",
+        rng.choice([f"--sheets {places}", " ".join(f"--box {box}" for box in boxes)]),
+        *(f"--map {name}" for name in maps),
+    ])
+
+
+# Whichever runs give two files the same name, they give them the same bytes.
+rng, known, repeats = random.Random(1), {}, 0
+drawn = [draw_run(rng) for _ in range(48)]
+for arguments in drawn:
+    finish(start("alone", arguments))
+    for name, digest in digests("alone").items():
+        repeats += name in known
+        assert known.setdefault(name, digest) == digest, f"`{arguments}` has another {name}"
+    shutil.rmtree("alone")
+assert repeats >= 20, "too few names came up again to show much"
+
+# So runs can share a folder, even at the same time, and even if some of them are stopped.
+saved = {}
+for first in range(0, 24, 4):
+    runs = [start("shared", arguments) for arguments in drawn[first:first + 4]]
+    for run, end in zip(runs, [close_pipe, interrupt, finish, finish]):
+        end(run)
+    before, saved = saved, digests("shared")
+    assert before.items() <= saved.items() <= known.items(), drawn[first:first + 4]
