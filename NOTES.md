@@ -19,11 +19,14 @@
    pixel for pixel.
 8. A box's pages never depend on the other boxes' sizes.
 9. Without `--box` or `--map`, every run's report and sheets are as they were before there were
-   boxes, byte for byte, and no slower.
+   boxes, byte for byte, and no slower, except that each file's name gives its place.
 10. A named map's sheet or pages are, byte for byte, what I'd get if the search had put that map in
     that place.
 11. Without `--map`, every run's report and files are as they were before maps could be named, byte
-    for byte, and no slower.
+    for byte, and no slower, except that each file's name gives its place.
+12. Two files that the program gives the same name have the same bytes, whichever runs made them. So
+    no run, finished or stopped, changes a sheet or page that an earlier one saved.
+13. Every sheet and page has the bytes that it had before names gave places, and no run is slower.
 
 What these rules and those below say of a sheet holds for each of a present's pages too. Rules
 3 to 5 hold for named maps as well.
@@ -62,6 +65,7 @@ What these rules and those below say of a sheet holds for each of a present's pa
   that signal. The last sheet that was saved may not have been reported.
 - No run removes another's hidden files, even those that a killed run left.
 - The output folder is made if it's missing, and may be a link or lie beyond one.
-- A file of the same name, which means the same seed, map and paper, and any box and page, is
-  replaced. A longer search may so replace it with the same map in other colors, or at another
-  angle. A link of that name is left alone, and that sheet can't be saved.
+- Every file's name gives its place, straight after the seed. Places count from 1 in the report's
+  order, with no leading zeros, and all of a present's pages have its box's place.
+- A file of the same name is replaced without a word. A link of that name is left alone, and that
+  sheet can't be saved. Files with the old kind of name, which has no place, are left alone.

@@ -12,8 +12,8 @@ The second run prints:
 
     seed 1
     screened 100000: 76258 flew apart, 14777 collapsed to a point, 7148 settled into a loop, 1817 chaotic
-    wrap-1-TWHMLFEVQYCM-a3.png: map TWHMLFEVQYCM, exponent 0.063, sherbet
-    wrap-1-INSLBPKXPQTN-a3.png: map INSLBPKXPQTN, exponent 0.102, peony
+    wrap-1-place1-TWHMLFEVQYCM-a3.png: map TWHMLFEVQYCM, exponent 0.063, sherbet
+    wrap-1-place2-INSLBPKXPQTN-a3.png: map INSLBPKXPQTN, exponent 0.102, peony
 
 `--help` lists the options. The exit code is 1 if too few maps were fit to print, 2 for a bad
 option, 3 if the sheets can't be saved, and 4 if `--check` finds that the two screens disagree. If
@@ -28,10 +28,10 @@ as whole millimeters from 1 to 2000.
 After the search's two lines, that prints:
 
     box 198x129x20: cut 328 x 248 mm, pages 2 across by 1 down, repeat 4 in
-    wrap-1-TWHMLFEVQYCM-a4-198x129x20-r1c1.png: map TWHMLFEVQYCM, exponent 0.063, sherbet
-    wrap-1-TWHMLFEVQYCM-a4-198x129x20-r1c2.png: map TWHMLFEVQYCM, exponent 0.063, sherbet
+    wrap-1-place1-TWHMLFEVQYCM-a4-198x129x20-r1c1.png: map TWHMLFEVQYCM, exponent 0.063, sherbet
+    wrap-1-place1-TWHMLFEVQYCM-a4-198x129x20-r1c2.png: map TWHMLFEVQYCM, exponent 0.063, sherbet
     box 49x49x35: cut 198 x 114 mm, pages 1 across by 1 down, repeat 1 in
-    wrap-1-INSLBPKXPQTN-a4-49x49x35-r1c1.png: map INSLBPKXPQTN, exponent 0.102, peony
+    wrap-1-place2-INSLBPKXPQTN-a4-49x49x35-r1c1.png: map INSLBPKXPQTN, exponent 0.102, peony
 
 - **The cut** is the paper that you need: 2 × (middle + short) + 30 mm around the present, by
   long + short + 30 mm along it.
@@ -61,8 +61,8 @@ A to Y. It works with any seed, and the search needn't have drawn that map.
 
 After the search's two lines, that prints:
 
-    wrap-1-PGTKKKYKCBPK-a4.png: map PGTKKKYKCBPK, exponent 0.244, sherbet
-    wrap-1-TWHMLFEVQYCM-a4.png: map TWHMLFEVQYCM, exponent 0.063, peony
+    wrap-1-place1-PGTKKKYKCBPK-a4.png: map PGTKKKYKCBPK, exponent 0.244, sherbet
+    wrap-1-place2-TWHMLFEVQYCM-a4.png: map TWHMLFEVQYCM, exponent 0.063, peony
 
 - **Favorites take the first places,** whether those are sheets or boxes, in the order given. The
   search's other winners fill the rest, best first. There are still as many places as `--sheets`, or

@@ -22,8 +22,9 @@ fn of_sheet(sheet: Sheet) -> List<Page> {
   List.filled_by(grid.pages(), i => Page { sheet, row: i / grid.across, column: i % grid.across })
 }
 
+// A file of this name gets replaced, so the name has to give all that decides the page's bytes.
 pub fn Page.file_name(self) -> Text {
-  stem = "wrap-{@sheet.seed}-{@sheet.winner.code.letters()}-{@sheet.paper.name}"
+  stem = "wrap-{@sheet.seed}-place{@sheet.place}-{@sheet.winner.code.letters()}-{@sheet.paper.name}"
   present = @sheet.present else return "{stem}.png"
   "{stem}-{present}-r{@row + 1}c{@column + 1}.png"
 }

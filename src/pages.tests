@@ -14,18 +14,32 @@ test "each box has a line before its first page's, and its pages go row by row" 
     of([sheet_for("120x330x200", :a3), sheet_for("35x49x49", :a4)]).map(page => page.report())
   expect reports.join("\n") == """
     box 330x200x120: cut 670 x 480 mm, pages 2 across by 2 down, repeat 4 in
-    wrap-1-TWHMLFEVQYCM-a3-330x200x120-r1c1.png: map TWHMLFEVQYCM, exponent 0.063, sherbet
-    wrap-1-TWHMLFEVQYCM-a3-330x200x120-r1c2.png: map TWHMLFEVQYCM, exponent 0.063, sherbet
-    wrap-1-TWHMLFEVQYCM-a3-330x200x120-r2c1.png: map TWHMLFEVQYCM, exponent 0.063, sherbet
-    wrap-1-TWHMLFEVQYCM-a3-330x200x120-r2c2.png: map TWHMLFEVQYCM, exponent 0.063, sherbet
+    wrap-1-place1-TWHMLFEVQYCM-a3-330x200x120-r1c1.png: map TWHMLFEVQYCM, exponent 0.063, sherbet
+    wrap-1-place1-TWHMLFEVQYCM-a3-330x200x120-r1c2.png: map TWHMLFEVQYCM, exponent 0.063, sherbet
+    wrap-1-place1-TWHMLFEVQYCM-a3-330x200x120-r2c1.png: map TWHMLFEVQYCM, exponent 0.063, sherbet
+    wrap-1-place1-TWHMLFEVQYCM-a3-330x200x120-r2c2.png: map TWHMLFEVQYCM, exponent 0.063, sherbet
     box 49x49x35: cut 198 x 114 mm, pages 1 across by 1 down, repeat 1 in
-    wrap-1-TWHMLFEVQYCM-a4-49x49x35-r1c1.png: map TWHMLFEVQYCM, exponent 0.063, sherbet
+    wrap-1-place1-TWHMLFEVQYCM-a4-49x49x35-r1c1.png: map TWHMLFEVQYCM, exponent 0.063, sherbet
     """
 }
 
 test "a plain sheet is one page, with no box in its name or its report" {
   expect of([Sheet { ..sheet_for("330x200x120", :a4), present: none }]).map(page => page.report())
-    == ["wrap-1-TWHMLFEVQYCM-a4.png: map TWHMLFEVQYCM, exponent 0.063, sherbet"]
+    == ["wrap-1-place1-TWHMLFEVQYCM-a4.png: map TWHMLFEVQYCM, exponent 0.063, sherbet"]
+}
+
+test "places count from 1 with no leading zeros, and a present's pages share one" {
+  chosen = List.filled(11, sheet_for("1x1x1", :a4).winner)
+  names = of(sheets.design(7, chosen, :letter)).map(page => page.file_name())
+  expect names[0] == "wrap-7-place1-TWHMLFEVQYCM-letter.png"
+  expect names[10] == "wrap-7-place11-TWHMLFEVQYCM-letter.png"
+
+  gifts = ["198x129x20", "9x9x9"].filter_map(box => Present.read(box))
+  expect of(sheets.design(1, chosen[..2], :a4, gifts)).map(page => page.file_name()) == [
+    "wrap-1-place1-TWHMLFEVQYCM-a4-198x129x20-r1c1.png",
+    "wrap-1-place1-TWHMLFEVQYCM-a4-198x129x20-r1c2.png",
+    "wrap-1-place2-TWHMLFEVQYCM-a4-9x9x9-r1c1.png",
+  ]
 }
 
 test "each page begins 180 dots before its neighbor ends, on one repeating pattern" {

@@ -9,6 +9,7 @@ fn small_sheets(kinds: Str) -> List<Sheet> {
   winner = winners.choose([samples.code(samples.lace)], 1, 9000)[0]
   List.filled_by(kinds.size, i => Sheet {
     seed: u64(i),
+    place: i + 1,
     winner,
     palette: :holly,
     angle: F64(i),

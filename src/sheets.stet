@@ -12,9 +12,13 @@ import ./winners { Winner }
 
 const full_tile_side = 1200
 
+// Where a sheet comes in its run. With the seed, this decides its palette and its angle.
+pub type Place = Int where it >= 1
+
 // A plain sheet is one page. A present's is joined from as many as it takes to cover its cut.
 pub data Sheet {
   seed: u64,
+  place: Place,
   winner: Winner,
   palette: Palette,
   angle: F64,
@@ -27,6 +31,7 @@ pub data Sheet {
 pub fn design(seed: u64, chosen: [Winner], paper: Paper, gifts: [Present] = []) -> List<Sheet> {
   require gifts.is_empty() or chosen.size <= gifts.size
   claim result.size == chosen.size
+  claim every i, sheet in result { sheet.seed == seed and sheet.place == i + 1 }
   claim every i, sheet in result { identical(sheet.winner, chosen[i]) }
   claim every i, sheet in result { sheet.paper == paper and sheet.present == gifts.get(i) }
   claim every sheet in result { sheet.tile_side == tile_side_for(sheet.present) }
@@ -37,6 +42,7 @@ pub fn design(seed: u64, chosen: [Winner], paper: Paper, gifts: [Present] = []) 
   for i, winner in chosen {
     sheets.push(Sheet {
       seed,
+      place: i + 1,
       winner,
       palette: order[i % order.size],
       angle: rng.float() * tau,

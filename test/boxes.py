@@ -34,13 +34,13 @@ def check(search, paper, boxes, expected, exit_code=0):
     arguments = " ".join([search, "--paper", paper] + [f"--box {box}" for box in boxes.split()])
     printed, files = wrap(arguments, exit_code=exit_code)
     report, presents = SEARCHES[search], []
-    for box, cut, across, down, repeat, code, looks in expected:
+    for place, (box, cut, across, down, repeat, code, looks) in enumerate(expected, 1):
         report += (f"box {box}: cut {cut} mm, pages {across} across by {down} down, "
                    f"repeat {repeat} in\n")
         for row in range(1, down + 1):
             for column in range(1, across + 1):
-                report += (f"wrap-{search.split()[1]}-{code}-{paper}-{box}-r{row}c{column}.png: "
-                           f"map {code}, exponent {looks}\n")
+                report += (f"wrap-{search.split()[1]}-place{place}-{code}-{paper}-{box}-"
+                           f"r{row}c{column}.png: map {code}, exponent {looks}\n")
 
         pages, files = files[:across * down], files[across * down:]
         presents.append(pages)

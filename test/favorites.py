@@ -13,32 +13,32 @@ def check(search, arguments, lines, paper="a4", **options):
 
 
 check("--seed 1", "--map PGTKKKYKCBPK", [
-    "wrap-1-PGTKKKYKCBPK-a4.png: map PGTKKKYKCBPK, exponent 0.244, sherbet",
-    "wrap-1-TWHMLFEVQYCM-a4.png: map TWHMLFEVQYCM, exponent 0.063, peony",
-    "wrap-1-INSLBPKXPQTN-a4.png: map INSLBPKXPQTN, exponent 0.102, aurora",
-    "wrap-1-PEJNXDKDMTWD-a4.png: map PEJNXDKDMTWD, exponent 0.140, holly",
-    "wrap-1-BOTOTOBRPUPS-a4.png: map BOTOTOBRPUPS, exponent 0.045, porcelain",
-    "wrap-1-RLQPVEWIYKBP-a4.png: map RLQPVEWIYKBP, exponent 0.107, lagoon",
+    "wrap-1-place1-PGTKKKYKCBPK-a4.png: map PGTKKKYKCBPK, exponent 0.244, sherbet",
+    "wrap-1-place2-TWHMLFEVQYCM-a4.png: map TWHMLFEVQYCM, exponent 0.063, peony",
+    "wrap-1-place3-INSLBPKXPQTN-a4.png: map INSLBPKXPQTN, exponent 0.102, aurora",
+    "wrap-1-place4-PEJNXDKDMTWD-a4.png: map PEJNXDKDMTWD, exponent 0.140, holly",
+    "wrap-1-place5-BOTOTOBRPUPS-a4.png: map BOTOTOBRPUPS, exponent 0.045, porcelain",
+    "wrap-1-place6-RLQPVEWIYKBP-a4.png: map RLQPVEWIYKBP, exponent 0.107, lagoon",
 ])
 check("--seed 7", "--paper a3 --sheets 3 --map INSLBPKXPQTN --map TWHMLFEVQYCM", [
-    "wrap-7-INSLBPKXPQTN-a3.png: map INSLBPKXPQTN, exponent 0.102, porcelain",
-    "wrap-7-TWHMLFEVQYCM-a3.png: map TWHMLFEVQYCM, exponent 0.063, midnight",
-    "wrap-7-PGTKKKYKCBPK-a3.png: map PGTKKKYKCBPK, exponent 0.244, sherbet",
+    "wrap-7-place1-INSLBPKXPQTN-a3.png: map INSLBPKXPQTN, exponent 0.102, porcelain",
+    "wrap-7-place2-TWHMLFEVQYCM-a3.png: map TWHMLFEVQYCM, exponent 0.063, midnight",
+    "wrap-7-place3-PGTKKKYKCBPK-a3.png: map PGTKKKYKCBPK, exponent 0.244, sherbet",
 ], paper="a3")
 check("--seed 1", "--box 198x129x20 --box 35x49x49 --map PGTKKKYKCBPK", [
     "box 198x129x20: cut 328 x 248 mm, pages 2 across by 1 down, repeat 4 in",
-    "wrap-1-PGTKKKYKCBPK-a4-198x129x20-r1c1.png: map PGTKKKYKCBPK, exponent 0.244, sherbet",
-    "wrap-1-PGTKKKYKCBPK-a4-198x129x20-r1c2.png: map PGTKKKYKCBPK, exponent 0.244, sherbet",
+    "wrap-1-place1-PGTKKKYKCBPK-a4-198x129x20-r1c1.png: map PGTKKKYKCBPK, exponent 0.244, sherbet",
+    "wrap-1-place1-PGTKKKYKCBPK-a4-198x129x20-r1c2.png: map PGTKKKYKCBPK, exponent 0.244, sherbet",
     "box 49x49x35: cut 198 x 114 mm, pages 1 across by 1 down, repeat 1 in",
-    "wrap-1-TWHMLFEVQYCM-a4-49x49x35-r1c1.png: map TWHMLFEVQYCM, exponent 0.063, peony",
+    "wrap-1-place2-TWHMLFEVQYCM-a4-49x49x35-r1c1.png: map TWHMLFEVQYCM, exponent 0.063, peony",
 ])
 check("--seed 1 --candidates 1", "--sheets 2 --map BMLRKUCQFQJX --map PHODLTFPTRRP", [
-    "wrap-1-BMLRKUCQFQJX-a4.png: map BMLRKUCQFQJX, exponent 0.188, sherbet",
-    "wrap-1-PHODLTFPTRRP-a4.png: map PHODLTFPTRRP, exponent 0.067, peony",
+    "wrap-1-place1-BMLRKUCQFQJX-a4.png: map BMLRKUCQFQJX, exponent 0.188, sherbet",
+    "wrap-1-place2-PHODLTFPTRRP-a4.png: map PHODLTFPTRRP, exponent 0.067, peony",
 ])
 check("--seed 1 --candidates 400", "--sheets 3 --map PGTKKKYKCBPK", [
-    "wrap-1-PGTKKKYKCBPK-a4.png: map PGTKKKYKCBPK, exponent 0.244, sherbet",
-    "wrap-1-EEPHMOTLCTEE-a4.png: map EEPHMOTLCTEE, exponent 0.416, peony",
+    "wrap-1-place1-PGTKKKYKCBPK-a4.png: map PGTKKKYKCBPK, exponent 0.244, sherbet",
+    "wrap-1-place2-EEPHMOTLCTEE-a4.png: map EEPHMOTLCTEE, exponent 0.416, peony",
 ], exit_code=1, error_has="only made 2 of 3")
 
 

@@ -6,7 +6,7 @@ import os
 import subprocess
 import tempfile
 
-SHEET = "wrap-1-TUFXIHACDNMM-a4.png"
+SHEET = "wrap-1-place1-TUFXIHACDNMM-a4.png"
 FOLDERS = ["home/plain", "disk/paper", "elsewhere"]
 LINKS = {"home/near": "plain", "home/far": "../disk", "home/chain": "far/paper"}
 

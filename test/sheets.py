@@ -7,6 +7,13 @@ import subprocess
 
 from runs import PAPER_MM, check_sheet, pin, run
 
+
+def digest_of(files):
+    """Takes them in the order of their maps' names."""
+    names = sorted(files, key=lambda name: name.split("-")[3])
+    return hashlib.sha256(b"".join(files[name] for name in names)).hexdigest()
+
+
 # A plain run makes six different sheets.
 printed, sheets = run("first", "--seed", "1")
 assert len(set(re.findall(r"map (\w{12}),", printed))) == len(sheets) == 6
@@ -18,13 +25,13 @@ assert run("again", "--seed", "1", preexec_fn=pin) == (printed, sheets)
 
 # They're also the same on any processor, and as in earlier versions. If this digest has to change,
 # everyone's saved seeds change too.
-digest = hashlib.sha256(b"".join(sheets[name] for name in sorted(sheets))).hexdigest()
+digest = digest_of(sheets)
 assert digest == "8ad681c12869dd646e06b5f7b43655ff0d93fa2c004d6ea3297f725a8e91c14a", digest
 
 # This digest is from the program as it was before it was tuned. The run uses every palette, and has
 # enough pixels to show a color whose estimate was wrongly trusted.
 many = run("many", "--seed", "11", "--candidates", "300000", "-n", "10", "--paper", "a3")[1]
-digest = hashlib.sha256(b"".join(many[name] for name in sorted(many))).hexdigest()
+digest = digest_of(many)
 assert digest == "d20439f8522e4ac42074e6f34c05cf92fc5d861ccdc1ae544a6d01a5bdfe8b74", digest
 
 # Asking for more sheets keeps those, and another seed shares no map with them.
