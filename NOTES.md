@@ -1,9 +1,7 @@
 # Notes
 
 ## Open questions about the spec
-- Should `--map` print a map that stays chaotic but draws a mere wire, such as RREIUNNIYPOF? It's
-  refused, since the check that keeps rule 4 can't tell it from one that has settled down. No name
-  from a report is affected.
+None.
 
 ## Rules that must always hold
 1. The same seed gives me the same sheets, byte for byte.
@@ -52,7 +50,10 @@ What these rules and those below say of a sheet holds for each of a present's pa
 - A name is refused if it's badly written or given twice, or if its map fails its trial, or has
   flown apart or draws too little by the end of its plot. So are more names than places. All of
   that comes before any report, file or folder is made.
-- A named map isn't ranked, so it may be printed though the search would have thought it too thin.
+- A named map that draws too little, such as RREIUNNIYPOF, is refused, even if it stays chaotic.
+- A thin map that passes that check is printed, however bare its sheet. EGYQLVXHKNOA leaves 97%
+  bare. A named map isn't ranked, so the search might have thought it too thin.
+- Maps with different names are different maps, even if one is the other's mirror image.
 - No palette is used twice until all ten have been.
 - If too few maps are fit to print, the sheets for those that are still get saved. The earliest
   boxes get all their pages, the rest get no line, and "only made 1 of 2" counts boxes. It counts

@@ -54,6 +54,10 @@ def check(search, paper, boxes, expected, exit_code=0):
 [large] = check("--seed 1", "a4", "330x200x120", [
     ("330x200x120", "670 x 480", 4, 2, 4, "TWHMLFEVQYCM", "0.063, sherbet"),
 ])
+check("--seed 1", "a4", "198x129x20 330x200x120", [
+    ("198x129x20", "328 x 248", 2, 1, 4, "TWHMLFEVQYCM", "0.063, sherbet"),
+    ("330x200x120", "670 x 480", 4, 2, 4, "INSLBPKXPQTN", "0.102, peony"),
+])
 small = check("--seed 1", "a4", "35x49x49 50x50x50 99x20x150 20x150x100 50x50x50", [
     ("49x49x35", "198 x 114", 1, 1, 1, "TWHMLFEVQYCM", "0.063, sherbet"),
     ("50x50x50", "230 x 130", 1, 1, 2, "INSLBPKXPQTN", "0.102, peony"),

@@ -40,6 +40,22 @@ check("--seed 1 --candidates 400", "--sheets 3 --map PGTKKKYKCBPK", [
     "wrap-1-place1-PGTKKKYKCBPK-a4.png: map PGTKKKYKCBPK, exponent 0.244, sherbet",
     "wrap-1-place2-EEPHMOTLCTEE-a4.png: map EEPHMOTLCTEE, exponent 0.416, peony",
 ], exit_code=1, error_has="only made 2 of 3")
+check("--seed 1", "--box 330x200x120 --map INSLBPKXPQTN", [
+    "box 330x200x120: cut 670 x 480 mm, pages 4 across by 2 down, repeat 4 in",
+    *(f"wrap-1-place1-INSLBPKXPQTN-a4-330x200x120-r{row}c{column}.png: "
+      "map INSLBPKXPQTN, exponent 0.102, sherbet" for row in (1, 2) for column in (1, 2, 3, 4)),
+])
+
+# The second is the first one's mirror image. The third is so thin that it leaves 97% bare.
+printed, files = wrap("--seed 1 --sheets 3 "
+                      "--map PGTKKKYKCBPK --map YPKBKCPKKKGT --map EGYQLVXHKNOA")
+assert printed.splitlines() == SEARCHES["--seed 1"].splitlines() + [
+    "wrap-1-place1-PGTKKKYKCBPK-a4.png: map PGTKKKYKCBPK, exponent 0.244, sherbet",
+    "wrap-1-place2-YPKBKCPKKKGT-a4.png: map YPKBKCPKKKGT, exponent 0.234, peony",
+    "wrap-1-place3-EGYQLVXHKNOA-a4.png: map EGYQLVXHKNOA, exponent 0.014, aurora",
+], printed
+for file, most_bare in zip(files, [0.95, 0.95, 0.98]):
+    check_sheet(file, "a4", most_bare)
 
 
 def maps_in(report):
@@ -63,6 +79,10 @@ for places in ["--seed 1 -n 12", "--seed 7 -p letter --box 198x129x20 --box 50x5
 assert maps_in(printed) == [maps_in(plain)[rank] for rank in [2, 0, 1, 3, 4, 5]], printed
 assert files[3:] == sheets[3:]
 
+# A favorite from place 4 gets its old colors back with its old seed and any three names before it.
+others = naming(["PGTKKKYKCBPK", "BMLRKUCQFQJX", "PHODLTFPTRRP"])
+assert wrap(f"--seed 1 {others} --map BOTOTOBRPUPS")[1][3] == sheets[3]
+
 # If it's the search's only winner, nothing is left for a second place.
 wrap("--seed 1 --candidates 400 -n 2 --map EEPHMOTLCTEE", exit_code=1, error_has="only made 1 of 2")
 
@@ -79,5 +99,6 @@ for arguments in [
     "--map PGTKKKYKCBPK --map BNSBFYTQHLBV",  # The second flies apart after its trial.
     "--box 50x50x50 --map KUQWUVGXBIYR",      # It falls into a loop after its trial.
     "--map RREIUNNIYPOF",                     # It draws a mere wire.
+    "--sheets 1 --map RREIUNNIYPOF",
 ]:
     check_refused(arguments, "--map")

@@ -22,9 +22,8 @@ def start(folder, arguments):
 
 # These are the ways for a run to end. One that's stopped may have finished just before.
 def finish(run):
-    printed = run.communicate()[0]
+    run.communicate()
     assert run.returncode == 0, run
-    return printed
 
 
 def close_pipe(run):
@@ -62,6 +61,13 @@ assert count == 18
 assert rerun("sheets", "--seed 1") == 6
 assert rerun("sheets", "--seed 1 --map PGTKKKYKCBPK") == 12
 assert rerun("sheets", "--seed 1 --candidates 200000") == 15
+
+# A file with the old kind of name is left alone, and one with the same name is replaced.
+Path("sheets/wrap-1-TWHMLFEVQYCM-a4.png").write_bytes(b"an older sheet")
+whole = digests("sheets")
+Path("sheets/wrap-1-place1-TWHMLFEVQYCM-a4.png").write_bytes(b"a damaged sheet")
+finish(start("sheets", "--seed 1"))
+assert digests("sheets") == whole
 
 
 def draw_run(rng):

@@ -15,6 +15,9 @@ SEARCHES = {
                 "7148 settled into a loop, 1817 chaotic\n",
     "--seed 7": "seed 7\nscreened 100000: 76329 flew apart, 14694 collapsed to a point, "
                 "7118 settled into a loop, 1859 chaotic\n",
+    "--seed 1 --candidates 200000": "seed 1\nscreened 200000: 152561 flew apart, "
+                                    "29345 collapsed to a point, 14388 settled into a loop, "
+                                    "3706 chaotic\n",
     "--seed 1 --candidates 400": "seed 1\nscreened 400: 312 flew apart, 59 collapsed to a point, "
                                  "25 settled into a loop, 4 chaotic\n",
     "--seed 1 --candidates 1": "seed 1\nscreened 1: 1 flew apart, 0 collapsed to a point, "
@@ -48,7 +51,7 @@ def check_refused(arguments, option):
     assert option in done.stderr, done
 
 
-def check_sheet(file, paper):
+def check_sheet(file, paper, most_bare=0.95):
     """Returns its rows of pixels."""
     assert file[:8] == b"\x89PNG\r\n\x1a\n"
     chunks, at = {}, 8
@@ -68,7 +71,7 @@ def check_sheet(file, paper):
     pixels = [lines[y * stride + 1 + 3 * x:y * stride + 4 + 3 * x]
               for y in range(0, height, 23) for x in range(0, width, 23)]
     bare = Counter(pixels).most_common(1)[0][1] / len(pixels)
-    assert 0.2 < bare < 0.95, f"{bare:.0%} of the sheet is one color"
+    assert 0.2 < bare < most_bare, f"{bare:.0%} of the sheet is one color"
     return [lines[at + 1:at + stride] for at in range(0, len(lines), stride)]
 
 

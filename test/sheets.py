@@ -5,7 +5,7 @@ import os
 import re
 import subprocess
 
-from runs import PAPER_MM, check_sheet, pin, run
+from runs import PAPER_MM, SEARCHES, check_sheet, pin, run
 
 
 def digest_of(files):
@@ -19,6 +19,39 @@ printed, sheets = run("first", "--seed", "1")
 assert len(set(re.findall(r"map (\w{12}),", printed))) == len(sheets) == 6
 for sheet in sheets.values():
     check_sheet(sheet, "a4")
+
+# Each file's name gives its place in the report.
+assert printed.splitlines() == SEARCHES["--seed 1"].splitlines() + [
+    "wrap-1-place1-TWHMLFEVQYCM-a4.png: map TWHMLFEVQYCM, exponent 0.063, sherbet",
+    "wrap-1-place2-INSLBPKXPQTN-a4.png: map INSLBPKXPQTN, exponent 0.102, peony",
+    "wrap-1-place3-PEJNXDKDMTWD-a4.png: map PEJNXDKDMTWD, exponent 0.140, aurora",
+    "wrap-1-place4-BOTOTOBRPUPS-a4.png: map BOTOTOBRPUPS, exponent 0.045, holly",
+    "wrap-1-place5-RLQPVEWIYKBP-a4.png: map RLQPVEWIYKBP, exponent 0.107, porcelain",
+    "wrap-1-place6-KRPMTWBYKEQS-a4.png: map KRPMTWBYKEQS, exponent 0.120, lagoon",
+], printed
+longer = run("longer", "--seed", "1", "--candidates", "200000")[0]
+assert longer.splitlines() == SEARCHES["--seed 1 --candidates 200000"].splitlines() + [
+    "wrap-1-place1-TWHMLFEVQYCM-a4.png: map TWHMLFEVQYCM, exponent 0.063, sherbet",
+    "wrap-1-place2-INSLBPKXPQTN-a4.png: map INSLBPKXPQTN, exponent 0.102, peony",
+    "wrap-1-place3-IGXQARVLFNUA-a4.png: map IGXQARVLFNUA, exponent 0.075, aurora",
+    "wrap-1-place4-PEJNXDKDMTWD-a4.png: map PEJNXDKDMTWD, exponent 0.140, holly",
+    "wrap-1-place5-IMUDKTIYUBNL-a4.png: map IMUDKTIYUBNL, exponent 0.138, porcelain",
+    "wrap-1-place6-SUONPAIGJQFG-a4.png: map SUONPAIGJQFG, exponent 0.155, lagoon",
+], longer
+eleven = run("eleven", "--seed", "7", "--sheets", "11", "--paper", "letter")[0]
+assert eleven.splitlines() == SEARCHES["--seed 7"].splitlines() + [
+    "wrap-7-place1-PGTKKKYKCBPK-letter.png: map PGTKKKYKCBPK, exponent 0.244, porcelain",
+    "wrap-7-place2-BMLRKUCQFQJX-letter.png: map BMLRKUCQFQJX, exponent 0.188, midnight",
+    "wrap-7-place3-PHODLTFPTRRP-letter.png: map PHODLTFPTRRP, exponent 0.067, sherbet",
+    "wrap-7-place4-PDXHWBTEOEYD-letter.png: map PDXHWBTEOEYD, exponent 0.224, lagoon",
+    "wrap-7-place5-EPIRNSXGYEEI-letter.png: map EPIRNSXGYEEI, exponent 0.129, holly",
+    "wrap-7-place6-ARKSDYJGFWNI-letter.png: map ARKSDYJGFWNI, exponent 0.117, aurora",
+    "wrap-7-place7-NFGWDPUGDMYB-letter.png: map NFGWDPUGDMYB, exponent 0.078, ember",
+    "wrap-7-place8-OVCMCDDYWUOT-letter.png: map OVCMCDDYWUOT, exponent 0.094, cranberry",
+    "wrap-7-place9-LKJOHDBAGWID-letter.png: map LKJOHDBAGWID, exponent 0.116, peony",
+    "wrap-7-place10-XQAIMAJFSSIE-letter.png: map XQAIMAJFSSIE, exponent 0.137, meadow",
+    "wrap-7-place11-KBNOEQLTTTCY-letter.png: map KBNOEQLTTTCY, exponent 0.149, porcelain",
+], eleven
 
 # The same seed gives the same bytes, on any number of cores.
 assert run("again", "--seed", "1", preexec_fn=pin) == (printed, sheets)
