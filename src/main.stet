@@ -112,6 +112,13 @@ fn run(options: Options) {
     }
   }
 
+  // Every run's sheets are of the kind that `pages.name_decides_page` is about.
+  claim before press.print(designs, _, _, _) {
+    every sheet in designs {
+      sheet.is_as_designed() and sheet.winner.route.points == points_per_sheet
+    }
+  }
+
   favorites = winners.named(options.maps, points_per_sheet)
   folder: Path = options.out?.path() else "."
   io.make_folders(folder)

@@ -1,14 +1,28 @@
 // The files that a sheet is printed from. Each is a window on the sheet's one unbroken pattern.
+part file_names
+
 import ./papers
 import ./pattern { Tile }
 import ./png
+import ./presents { Present }
 import ./sheets { Sheet }
+import ./winners
 
 // Rows and columns are counted from 0, at the top left.
 pub data Page { sheet: Sheet, row: Size, column: Size }
 
 // Lists them sheet by sheet, and row by row.
-pub fn of(designs: [Sheet]) -> List<Page> { designs.flat_map(of_sheet) }
+pub fn of(designs: [Sheet]) -> List<Page> {
+  claim every page in result {
+    page.is_in_grid() and any sheet in designs { identical(page.sheet, sheet) }
+  }
+
+  designs.flat_map(of_sheet)
+}
+
+spec fn Page.is_in_grid(self) -> Bool {
+  @row < @sheet.grid().down and @column < @sheet.grid().across
+}
 
 fn of_sheet(sheet: Sheet) -> List<Page> {
   claim result.size == sheet.grid().across * sheet.grid().down
@@ -27,6 +41,17 @@ pub fn Page.file_name(self) -> Text {
   stem = "wrap-{@sheet.seed}-place{@sheet.place}-{@sheet.winner.code.letters()}-{@sheet.paper.name}"
   present = @sheet.present else return "{stem}.png"
   "{stem}-{present}-r{@row + 1}c{@column + 1}.png"
+}
+
+// Whichever runs two pages came from, if they have the same name, they're the same in every way.
+pub proof fn name_decides_page(one: Page, other: Page) {
+  require one.sheet.is_as_designed(), one.is_in_grid()
+  require other.sheet.is_as_designed(), other.is_in_grid()
+  require one.sheet.winner.route.points == other.sheet.winner.route.points
+  claim if one.file_name() == other.file_name() { identical(one, other) } by {
+    names_match(one, other)
+    winners.code_decides_winner(one.sheet.winner, other.sheet.winner)
+  }
 }
 
 // What to print once it's saved. A present's own line comes with its first page's.

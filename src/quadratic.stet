@@ -50,6 +50,8 @@ pub fn Code.map(self) -> Quadratic {
 }
 
 pub fn Code.letters(self) -> Text {
+  claim result.size == 12 and every i, digit in @digits { result[i] == 'A' + digit }
+
   var letters = ""
   for digit in @digits { letters.push('A' + digit) }
   letters

@@ -35,11 +35,14 @@ pub fn design(seed: u64, chosen: [Winner], paper: Paper, gifts: [Present] = []) 
   claim every i, sheet in result { identical(sheet.winner, chosen[i]) }
   claim every i, sheet in result { sheet.paper == paper and sheet.present == gifts.get(i) }
   claim every sheet in result { sheet.tile_side == tile_side_for(sheet.present) }
+  claim every sheet in result { sheet.is_as_designed() }
 
   // The search has the streams from 0 up.
   var rng = random.stream(seed, -1), sheets = List<Sheet>()
   order = palettes.shuffled(edit rng)
   for i, winner in chosen {
+    invariant rng == generator_at(seed, i + 1)
+
     sheets.push(Sheet {
       seed,
       place: i + 1,
@@ -53,6 +56,23 @@ pub fn design(seed: u64, chosen: [Winner], paper: Paper, gifts: [Present] = []) 
   }
 
   sheets
+}
+
+// Its palette and angle depend only on its seed and its place, and its repeat only on its present.
+pub spec fn Sheet.is_as_designed(self) -> Bool {
+  var first = random.stream(@seed, -1), rng = generator_at(@seed, @place)
+  order = palettes.shuffled(edit first)
+  turns = rng.float()
+  @palette == order[(@place - 1) % order.size]
+    and identical(@angle, turns * tau)
+    and @tile_side == tile_side_for(@present)
+}
+
+// The seed's generator, once the palettes and the earlier places' angles have been drawn.
+spec fn generator_at(seed: u64, place: Int) -> random.Rng {
+  var rng = if place <= 1 { random.stream(seed, -1) } else { generator_at(seed, place - 1) }
+  if place <= 1 { _ = palettes.shuffled(edit rng) } else { _ = rng.float() }
+  rng
 }
 
 fn tile_side_for(present: Present?) -> png.Side {

@@ -1,0 +1,92 @@
+// Proves that a file's name can only be read in one way.
+part of pages
+
+proof fn names_match(one: Page, other: Page) {
+  require one.file_name() == other.file_name()
+  claim one.sheet.seed == other.sheet.seed and one.sheet.place == other.sheet.place
+  claim one.sheet.winner.code == other.sheet.winner.code
+  claim one.sheet.paper == other.sheet.paper and one.sheet.present == other.sheet.present
+  claim one.sheet.present is none or (one.row == other.row and one.column == other.column)
+
+  is_spelled(one)
+  is_spelled(other)
+  numbers_match(one.sheet.seed, other.sheet.seed, '-', from_place(one), from_place(other))
+  numbers_match(one.sheet.place, other.sheet.place, '-', from_map(one), from_map(other))
+  maps_match(one, other)
+  papers_match(one, other)
+  if one.sheet.present is some(box) and other.sheet.present is some(other_box) {
+    boxes_match(box, other_box, from_row(one), from_row(other))
+    rows_match(one, other)
+  }
+}
+
+proof fn is_spelled(page: Page) {
+  claim page.file_name().bytes == "wrap-" + number(page.sheet.seed, '-', from_place(page))
+}
+
+// Each of these is the rest of a name, from one of its parts on.
+spec fn from_place(page: Page) -> [u8] { "place" + number(page.sheet.place, '-', from_map(page)) }
+
+spec fn from_map(page: Page) -> [u8] {
+  page.sheet.winner.code.letters().bytes + "-" + from_paper(page)
+}
+
+spec fn from_paper(page: Page) -> [u8] { page.sheet.paper.name.bytes + after_paper(page) }
+
+spec fn after_paper(page: Page) -> [u8] {
+  if page.sheet.present is some(box) { "-" + from_box(box, from_row(page)) } else { ".png" }
+}
+
+spec fn from_box(box: Present, rest: [u8]) -> [u8] {
+  number(box.long, 'x', number(box.middle, 'x', number(box.short, '-', rest)))
+}
+
+spec fn from_row(page: Page) -> [u8] { "r" + number(page.row + 1, 'c', from_column(page)) }
+spec fn from_column(page: Page) -> [u8] { number(page.column + 1, '.', "png") }
+
+spec fn number(value: Int, mark: u8, rest: [u8]) -> [u8] { signed_decimal(value) + [mark] + rest }
+
+proof fn numbers_match(one: Int, other: Int, mark: u8, rest: [u8], other_rest: [u8]) {
+  require one >= 0, other >= 0, mark is not '0'..='9'
+  require number(one, mark, rest) == number(other, mark, other_rest)
+  claim one == other and rest == other_rest
+
+  joined_parts_match(decimal(one), rest, mark, decimal(other), other_rest)
+  distinct_ints_print_differently(one, other)
+}
+
+proof fn maps_match(one: Page, other: Page) {
+  require from_map(one) == from_map(other)
+  claim one.sheet.winner.code == other.sheet.winner.code and from_paper(one) == from_paper(other)
+
+  prove one.sheet.winner.code.letters() == other.sheet.winner.code.letters()
+}
+
+proof fn papers_match(one: Page, other: Page) {
+  require from_paper(one) == from_paper(other)
+  claim one.sheet.paper == other.sheet.paper and after_paper(one) == after_paper(other)
+}
+
+proof fn boxes_match(one: Present, other: Present, rest: [u8], other_rest: [u8]) {
+  require from_box(one, rest) == from_box(other, other_rest)
+  claim one == other and rest == other_rest
+
+  (short, other_short) = (number(one.short, '-', rest), number(other.short, '-', other_rest))
+  numbers_match(
+    one.long,
+    other.long,
+    'x',
+    number(one.middle, 'x', short),
+    number(other.middle, 'x', other_short),
+  )
+  numbers_match(one.middle, other.middle, 'x', short, other_short)
+  numbers_match(one.short, other.short, '-', rest, other_rest)
+}
+
+proof fn rows_match(one: Page, other: Page) {
+  require from_row(one) == from_row(other)
+  claim one.row == other.row and one.column == other.column
+
+  numbers_match(one.row + 1, other.row + 1, 'c', from_column(one), from_column(other))
+  numbers_match(one.column + 1, other.column + 1, '.', "png", "png")
+}
