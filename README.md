@@ -19,6 +19,19 @@ The second run prints:
 option, 3 if the sheets can't be saved, and 4 if `--check` finds that the two screens disagree. If
 only the report can't be written, the sheets are still saved, and the code is 101.
 
+## File names
+A name gives the seed, the place, the map and the paper. A present's pages add the box, and the
+page's row and column.
+
+    wrap-1-place4-BOTOTOBRPUPS-a4.png
+    wrap-1-place2-INSLBPKXPQTN-a4-330x200x120-r1c1.png
+
+Places count from 1, in the report's order, and all of a present's pages have its box's place. The
+seed and the place decide the colors and the angle, so a name stands for just one picture, and runs
+can share a folder. If `--map` or a longer search moves a map to another place, the new sheet goes
+beside the old one. A file of the same name is replaced without a word, since it's the same picture.
+Files from earlier versions, whose names have no place, are left alone.
+
 ## Wrapping a present
 Give `--box` once for each present, in place of `--sheets`. It takes the three sides in any order,
 as whole millimeters from 1 to 2000.
@@ -67,13 +80,23 @@ After the search's two lines, that prints:
 - **Favorites take the first places,** whether those are sheets or boxes, in the order given. The
   search's other winners fill the rest, best first. There are still as many places as `--sheets`, or
   as boxes, or else six.
-- **Colors and angle** go by the seed and the place. To get those again too, give the seed that's in
-  the old file's name, and put the map in the same place.
+- **Colors and angle** go by the seed and the place, so a favorite usually comes out in new ones.
 - **The search always runs,** and its line counts only its own candidates. If it can't fill the other
   places, "only made 2 of 3" counts the favorites too.
 - **A name is refused** if it's badly written or given twice, or if its map isn't chaotic, flies
   apart later or ends up drawing too little. So are more names than places. The exit code is then 2,
   and no report, file or folder is made.
+
+### Getting its old colors
+Repeat the run that made it. Or else give the seed that's in the old file's name, and put the map in
+the same place. Named maps come first, so one from place 4 needs three other names before it. Any
+three from your reports will do. This makes wrap-1-place4-BOTOTOBRPUPS-a4.png again, in holly:
+
+    tmp/giftwrap --seed 1 -n 4 --out tmp/paper \
+      --map PGTKKKYKCBPK --map BMLRKUCQFQJX --map PHODLTFPTRRP --map BOTOTOBRPUPS
+
+`--sheets` has to reach that place. For a present in place 4, give three other boxes before its own
+instead. If the old file's name has no place, count the sheets or boxes in that run's report.
 
 ## How it works
 A map is x' = a₀ + a₁x + a₂x² + a₃xy + a₄y + a₅y², and y' is the same with a₆ to a₁₁. Its name gives
@@ -126,6 +149,9 @@ Proved:
   search found them.
 - **Named maps get the first places,** in the order given. No run has more winners than places.
   Counting the places, and filling the rest from the search, are only tested.
+- **Two sheets or pages with the same file name have the same design, whichever runs made them:**
+  the same map, orbit, colors, angle, repeat and paper, and the same part of a present. That they
+  then get the same bytes, and are saved under that name, is only tested.
 - A map has the same exponent and orbit, and is stretched the same way, whether it was named or
   found.
 - The folder isn't made, and the report isn't begun, until every name has been accepted. That usable
@@ -168,6 +194,9 @@ Only tested:
   find that the real error is at most half of what's allowed for.
 - The same seed gives the same bytes, on one core or several. Other paper gets the same maps, and
   the same pixels as far as it reaches.
+- Files of the same name have the same bytes. No run changes an earlier one's files, even if it's
+  stopped or others are running in that folder, and files with the old kind of name are left alone.
+- A name gives its place in the report, in the form shown above.
 - A named map's files have the same bytes as if the search had put it in that place.
 - A present's pages join with no seam, and a shared strip is the same on both, pixel for pixel.
 - A box is read and reported rightly, and has its sheet's design whatever the other boxes' sizes. At
