@@ -14,8 +14,8 @@ proof fn names_match(one: Page, other: Page) {
   numbers_match(one.sheet.place, other.sheet.place, '-', from_map(one), from_map(other))
   maps_match(one, other)  // Every map's name has twelve letters.
   papers_match(one, other)
-  if one.sheet.present is some(box) and other.sheet.present is some(other_box) {
-    boxes_match(box, other_box, from_row(one), from_row(other))
+  if one.sheet.present is some(present) and other.sheet.present is some(other_present) {
+    presents_match(present, other_present, from_row(one), from_row(other))
     rows_match(one, other)
   }
 }
@@ -34,11 +34,15 @@ spec fn from_map(page: Page) -> [u8] {
 spec fn from_paper(page: Page) -> [u8] { page.sheet.paper.name.bytes + after_paper(page) }
 
 spec fn after_paper(page: Page) -> [u8] {
-  if page.sheet.present is some(box) { "-" + from_box(box, from_row(page)) } else { ".png" }
+  if page.sheet.present is some(present) {
+    "-" + from_sides(present, from_row(page))
+  } else {
+    ".png"
+  }
 }
 
-spec fn from_box(box: Present, rest: [u8]) -> [u8] {
-  number(box.long, 'x', number(box.middle, 'x', number(box.short, '-', rest)))
+spec fn from_sides(present: Present, rest: [u8]) -> [u8] {
+  number(present.long, 'x', number(present.middle, 'x', number(present.short, '-', rest)))
 }
 
 spec fn from_row(page: Page) -> [u8] { "r" + number(page.row + 1, 'c', from_column(page)) }
@@ -63,8 +67,8 @@ proof fn papers_match(one: Page, other: Page) {
   claim one.sheet.paper == other.sheet.paper and after_paper(one) == after_paper(other)
 }
 
-proof fn boxes_match(one: Present, other: Present, rest: [u8], other_rest: [u8]) {
-  require from_box(one, rest) == from_box(other, other_rest)
+proof fn presents_match(one: Present, other: Present, rest: [u8], other_rest: [u8]) {
+  require from_sides(one, rest) == from_sides(other, other_rest)
   claim one == other and rest == other_rest
 }
 

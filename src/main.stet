@@ -14,7 +14,7 @@ import ./sheets
 import ./winners
 
 const points_per_sheet = 4_000_000
-const most_pages_per_box = 64
+const most_pages_per_present = 64
 
 // Finds a fresh strange attractor for each sheet of wrapping paper.
 //
@@ -28,98 +28,107 @@ const most_pages_per_box = 64
 data Options {
   seed: u64?,                   // the same seed gives the same sheets (random by default)
   sheets: Count?,               // how many sheets to make (6 by default)
-  boxes: List<Present>,         // a present's sides, each from 1 to 2000 mm (in place of --sheets)
-  maps: List<Code>,             // a favorite map's name, which is twelve letters from A to Y
+  presents: List<Present>,      // a present's sides, each from 1 to 2000 mm (in place of --sheets)
+  favorites: List<Code>,        // a favorite map's name, which is twelve letters from A to Y
   paper: Paper = :a4,           // the size of each sheet or page
   out: cli.File?,               // the folder to save them in (this one by default)
   candidates: Count = 100_000,  // how many random maps to screen
   check: Bool,                  // also screen one map at a time, and stop if a verdict differs
-} where sheets is none or boxes.is_empty(), "--box can't be used with --sheets"
+} where sheets is none or presents.is_empty(), "--box can't be used with --sheets"
 
 type Count = Int where it >= 1
 
 Options is cli.Cli {
   seed as "-s --seed",
   sheets as "-n --sheets",
-  boxes as "--box LxWxH",
-  maps as "--map NAME",
+  presents as "--box LxWxH",
+  favorites as "--map NAME",
   paper as "-p --paper",
   out as "-o --out DIR"
 }
 
-// Each box takes one sheet's place.
+// Each present takes one sheet's place.
 fn Options.sheet_count(self) -> Count {
-  if @boxes.is_empty() { @sheets else 6 } else { @boxes.size }
+  if @presents.is_empty() { @sheets else 6 } else { @presents.size }
 }
 
 fn read_options() -> Options {
   claim if succeeds {
-    every box in result.boxes {
-      result.paper.grid(box.cut()).across * result.paper.grid(box.cut()).down <= 64
+    every present in result.presents {
+      result.paper.grid(present.cut()).across * result.paper.grid(present.cut()).down <= 64
     }
   }
 
-  claim if succeeds { result.maps.size <= result.sheet_count() }
+  claim if succeeds { result.favorites.size <= result.sheet_count() }
 
   options = cli.read<Options>("giftwrap")
-  for box in options.boxes {
-    if not fits(box, options.paper) { fail cli.invalid("giftwrap", too_large(box, options.paper)) }
+  for present in options.presents {
+    if not fits(present, options.paper) {
+      fail cli.invalid("giftwrap", too_large(present, options.paper))
+    }
   }
 
-  if options.maps.size > options.sheet_count() {
-    fail cli.invalid("giftwrap", too_many_maps(options))
+  if options.favorites.size > options.sheet_count() {
+    fail cli.invalid("giftwrap", too_many_favorites(options))
   }
 
   options
 }
 
-fn fits(box: Present, paper: Paper) -> Bool { paper.grid(box.cut()).pages() <= most_pages_per_box }
+fn fits(present: Present, paper: Paper) -> Bool {
+  paper.grid(present.cut()).pages() <= most_pages_per_present
+}
 
-fn too_large(box: Present, paper: Paper) -> LogLine {
-  advice: LogLine = match Paper.all.first_where(other => fits(box, other)) {
+fn too_large(present: Present, paper: Paper) -> LogLine {
+  advice: LogLine = match Paper.all.first_where(other => fits(present, other)) {
     some(larger) => "try larger paper, such as --paper {larger.name}"
     none => "it would take larger paper than --paper offers"
   }
 
-  needed = paper.grid(box.cut()).pages()
-  "--box {box} needs {needed} pages, and the most is {most_pages_per_box}; {advice}"
+  needed = paper.grid(present.cut()).pages()
+  "--box {present} needs {needed} pages, and the most is {most_pages_per_present}; {advice}"
 }
 
-fn too_many_maps(options: Options) -> LogLine {
-  advice: LogLine = if options.boxes.is_empty() { "try more --sheets" } else { "give each a --box" }
+fn too_many_favorites(options: Options) -> LogLine {
+  advice: LogLine = if options.presents.is_empty() {
+    "try more --sheets"
+  } else {
+    "give each a --box"
+  }
+
   places = options.sheet_count()
-  "--map names {options.maps.size} maps, but there's only room for {places}; {advice}"
+  "--map names {options.favorites.size} maps, but there's only room for {places}; {advice}"
 }
 
 data TooFewWinners { found: Int }
 
 fn run(options: Options) {
-  proved require options.maps.size <= options.sheet_count()
+  proved require options.favorites.size <= options.sheet_count()
 
   // A name that's refused leaves no folder, report or file.
   claim before io.make_folders(_, _) { winners.named returned _ }
   claim before Console.print(_) { winners.named returned _ }
 
-  // The named maps go to the press first, in the order given, and no map goes twice.
-  claim before press.print(designs, _, _, _) {
-    options.maps.size <= designs.size <= options.sheet_count()
-      and every i, code in options.maps { designs[i].winner.code == code }
+  // The favorites go to the press first, in the order given, and no map goes twice.
+  claim before press.print(sheets, _, _, _) {
+    options.favorites.size <= sheets.size <= options.sheet_count()
+      and every i, code in options.favorites { sheets[i].winner.code == code }
   }
 
-  claim before press.print(designs, _, _, _) {
-    every i in 0..designs.size {
-      every j in 0..i { designs[i].winner.code != designs[j].winner.code }
+  claim before press.print(sheets, _, _, _) {
+    every i in 0..sheets.size {
+      every j in 0..i { sheets[i].winner.code != sheets[j].winner.code }
     }
   }
 
   // Every run's sheets are of the kind that `pages.name_decides_page` is about.
-  claim before press.print(designs, _, _, _) {
-    every sheet in designs {
+  claim before press.print(sheets, _, _, _) {
+    every sheet in sheets {
       sheet.is_as_designed() and sheet.winner.route.points == points_per_sheet
     }
   }
 
-  favorites = winners.named(options.maps, points_per_sheet)
+  favorites = winners.named(options.favorites, points_per_sheet)
   folder: Path = options.out?.path() else "."
   io.make_folders(folder)
   seed = options.seed else u64(Random.below(1_000_000_000))
@@ -135,7 +144,12 @@ fn run(options: Options) {
     () => parallel.filled_by(film_count, _ => sheets.blank_film()),
   )
 
-  press.print(sheets.design(seed, chosen, options.paper, options.boxes), folder, core_count, films)
+  press.print(
+    sheets.design(seed, chosen, options.paper, options.presents),
+    folder,
+    core_count,
+    films,
+  )
   if chosen.size < options.sheet_count() { fail TooFewWinners { found: chosen.size } }
 }
 

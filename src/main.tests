@@ -40,7 +40,7 @@ fn refusal_of(arguments: Str, option: Str = "--box") -> Text {
   refusal.stderr
 }
 
-test "a badly written box is refused, and so is one beside --sheets" with scenarios {
+test "a badly written --box is refused, and so is one beside --sheets" with scenarios {
   arguments = each(
     "--box 100x100x100 --box 200x0x50",
     "--box 2001x1x1",
@@ -54,7 +54,7 @@ test "a badly written box is refused, and so is one beside --sheets" with scenar
   with_tool(() => { _ = refusal_of(arguments) })
 }
 
-test "a box of more than 64 pages is refused, with advice on paper" with scenarios {
+test "a present of more than 64 pages is refused, with advice on paper" with scenarios {
   with_tool(() => {
     expect refusal_of("--box 50x50x50 --box 2000x500x240").contains(
       "--box 2000x500x240 needs 72 pages, and the most is 64; try larger paper, such as --paper a3"
@@ -65,7 +65,7 @@ test "a box of more than 64 pages is refused, with advice on paper" with scenari
   })
 }
 
-test "boxes that get no map get no line, and are counted as boxes" with scenarios {
+test "presents that get no map get no line, and are counted as presents" with scenarios {
   with_tool(() => {
     // The first of these takes just 64 pages.
     expect run_command("--seed 1 --candidates 1 --box 2000x500x230 --box 50x50x50")

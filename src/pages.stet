@@ -12,12 +12,12 @@ import ./winners
 pub data Page { sheet: Sheet, row: Size, column: Size }
 
 // Lists them sheet by sheet, and row by row.
-pub fn of(designs: [Sheet]) -> List<Page> {
+pub fn of(sheets: [Sheet]) -> List<Page> {
   claim every page in result {
-    page.is_in_grid() and any sheet in designs { identical(page.sheet, sheet) }
+    page.is_in_grid() and any sheet in sheets { identical(page.sheet, sheet) }
   }
 
-  designs.flat_map(of_sheet)
+  sheets.flat_map(of_sheet)
 }
 
 spec fn Page.is_in_grid(self) -> Bool {

@@ -4,12 +4,12 @@ import ./presents { Present }
 import ./samples
 import ./winners { Winner }
 
-fn sheet_for(box: Str, paper: Paper) -> Sheet {
+fn sheet_for(sides: Str, paper: Paper) -> Sheet {
   chosen = winners.choose([samples.code(samples.lace)], 1, 9000)
-  sheets.design(1, chosen, paper, [Present.read(box) else panic("it's well written")])[0]
+  sheets.design(1, chosen, paper, [Present.read(sides) else panic("it's well written")])[0]
 }
 
-test "each box has a line before its first page's, and its pages go row by row" {
+test "each present has a line before its first page's, and its pages go row by row" {
   reports =
     of([sheet_for("120x330x200", :a3), sheet_for("35x49x49", :a4)]).map(page => page.report())
   expect reports.join("\n") == """
@@ -23,7 +23,7 @@ test "each box has a line before its first page's, and its pages go row by row" 
     """
 }
 
-test "a plain sheet is one page, with no box in its name or its report" {
+test "a plain sheet is one page, with no present in its name or its report" {
   expect of([Sheet { ..sheet_for("330x200x120", :a4), present: none }]).map(page => page.report())
     == ["wrap-1-place1-TWHMLFEVQYCM-a4.png: map TWHMLFEVQYCM, exponent 0.063, sherbet"]
 }
@@ -34,8 +34,8 @@ test "places count from 1 with no leading zeros, and a present's pages share one
   expect names[0] == "wrap-7-place1-TWHMLFEVQYCM-letter.png"
   expect names[10] == "wrap-7-place11-TWHMLFEVQYCM-letter.png"
 
-  gifts = ["198x129x20", "9x9x9"].filter_map(box => Present.read(box))
-  expect of(sheets.design(1, chosen[..2], :a4, gifts)).map(page => page.file_name()) == [
+  presents = ["198x129x20", "9x9x9"].filter_map(text => Present.read(text))
+  expect of(sheets.design(1, chosen[..2], :a4, presents)).map(page => page.file_name()) == [
     "wrap-1-place1-TWHMLFEVQYCM-a4-198x129x20-r1c1.png",
     "wrap-1-place1-TWHMLFEVQYCM-a4-198x129x20-r1c2.png",
     "wrap-1-place2-TWHMLFEVQYCM-a4-9x9x9-r1c1.png",
@@ -60,14 +60,14 @@ test "each page begins 180 dots before its neighbor ends, on one repeating patte
   }
 }
 
-// There are few of each choice, so that runs often have some in common. The first two boxes would
-// be confused if their sides ran together in a name.
+// There are few of each choice, so that runs often have some in common. The first two presents
+// would be confused if their sides ran together in a name.
 fn draw_run(pool: [Winner], edit rng: random.Rng) -> List<Page> {
-  boxes = ["330x111x1", "330x11x11", "330x200x120"].filter_map(box => Present.read(box))
+  choices = ["330x111x1", "330x11x11", "330x200x120"].filter_map(text => Present.read(text))
   chosen = rng.sample(pool, 1 + rng.below(pool.size))
-  gifts: List<Present> = if rng.chance(0.5) { rng.sample(boxes, chosen.size) } else { [] }
+  presents: List<Present> = if rng.chance(0.5) { rng.sample(choices, chosen.size) } else { [] }
   (seed, paper) = ([u64(1), 11][rng.below(2)], [Paper.a4, :a3][rng.below(2)])
-  of(sheets.design(seed, chosen, paper, gifts))
+  of(sheets.design(seed, chosen, paper, presents))
 }
 
 test "pages of the same name are the same, whichever runs they came from" (draw: u64) {

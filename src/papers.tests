@@ -1,7 +1,7 @@
 import ./presents { Present, Side }
 
-fn grid_of(box: Str, paper: Paper) -> (Int, Int) {
-  grid = paper.grid((Present.read(box) else panic("it's well written")).cut())
+fn grid_of(sides: Str, paper: Paper) -> (Int, Int) {
+  grid = paper.grid((Present.read(sides) else panic("it's well written")).cut())
   (grid.across, grid.down)
 }
 
@@ -26,7 +26,12 @@ fn plain_line(millimeters: Int, page: Int) -> Int {
   pages
 }
 
-test "any box gets the grid that counting pages gives" (a: Side, b: Side, c: Side, paper: Paper) {
+test "any present gets the grid that counting pages gives" (
+  a: Side,
+  b: Side,
+  c: Side,
+  paper: Paper,
+) {
   [short, middle, long] = [a, b, c].sorted() else panic("there are three")
   (around, along) = (2 * (middle + short) + 30, long + short + 30)
   grids = [(around, along), (along, around)].map(((width, height)) => {

@@ -8,7 +8,7 @@ test "the sides may come in any order, and are shown longest first" (a: Side, b:
 expect "{present("1x2000x1")}" == "2000x1x1"
 expect "{present("050x0000000000000000000000007x9")}" == "50x9x7"
 
-test "a badly written box is refused" {
+test "badly written sides are refused" {
   for text in ["", "x", "xx", "5", "5x5", "5x5x", "x5x5", "5xx5", "5x5x5x", "5x5x5x5"] {
     expect Present.read(text) is none
   }

@@ -40,8 +40,8 @@ const grace = 5s
 pub data Interrupted { signal: unix.SignalKind }
 
 // `films` are used before any new ones are made.
-pub fn print(designs: [Sheet], folder: Path, core_count: Size, take films: List<Exposure>) {
-  if designs.is_empty() { return }
+pub fn print(sheets: [Sheet], folder: Path, core_count: Size, take films: List<Exposure>) {
+  if sheets.is_empty() { return }
 
   // Other threads print next. This can block, so it's done while a signal still ends the program.
   _ = Stdout.flush()
@@ -49,7 +49,7 @@ pub fn print(designs: [Sheet], folder: Path, core_count: Size, take films: List<
   // A signal would end the program at once, and leave the savers' unfinished files behind.
   (_, received) = sockets.until_signal([:int, :term, :hup], grace, () => {
     // The films are moved out, since a closure would otherwise copy them.
-    run_threads(designs, folder, core_count, replace(edit films, [])) catch e {
+    run_threads(sheets, folder, core_count, replace(edit films, [])) catch e {
       if not tasks.is_canceled() { fail e }
     }
   })
@@ -57,11 +57,11 @@ pub fn print(designs: [Sheet], folder: Path, core_count: Size, take films: List<
   if received is some(signal) { fail Interrupted { signal } }
 }
 
-fn run_threads(designs: [Sheet], folder: Path, core_count: Size, take films: List<Exposure>) {
+fn run_threads(sheets: [Sheet], folder: Path, core_count: Size, take films: List<Exposure>) {
   renderers = min(core_count, most_threads - most_savers)
-  all_pages = pages.of(designs)
+  all_pages = pages.of(sheets)
   savers = min(all_pages.size, most_savers)
-  with Jobs = Rota.new(designs.map(sheet => sheet.grid().pages()), renderers, films) {
+  with Jobs = Rota.new(sheets.map(sheet => sheet.grid().pages()), renderers, films) {
     cores.each(renderers + savers, thread => {
       if thread < renderers {
         render(all_pages)

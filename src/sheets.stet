@@ -27,13 +27,13 @@ pub data Sheet {
   present: Present? = none,
 }
 
-// No palette is used again until all have been. `gifts` is empty if the sheets are plain.
-pub fn design(seed: u64, chosen: [Winner], paper: Paper, gifts: [Present] = []) -> List<Sheet> {
-  require gifts.is_empty() or chosen.size <= gifts.size
+// No palette is used again until all have been. `presents` is empty if the sheets are plain.
+pub fn design(seed: u64, chosen: [Winner], paper: Paper, presents: [Present] = []) -> List<Sheet> {
+  require presents.is_empty() or chosen.size <= presents.size
   claim result.size == chosen.size
   claim every i, sheet in result { sheet.seed == seed and sheet.place == i + 1 }
   claim every i, sheet in result { identical(sheet.winner, chosen[i]) }
-  claim every i, sheet in result { sheet.paper == paper and sheet.present == gifts.get(i) }
+  claim every i, sheet in result { sheet.paper == paper and sheet.present == presents.get(i) }
   claim every sheet in result { sheet.tile_side == tile_side_for(sheet.present) }
   claim every sheet in result { sheet.is_as_designed() }
 
@@ -50,8 +50,8 @@ pub fn design(seed: u64, chosen: [Winner], paper: Paper, gifts: [Present] = []) 
       palette: order[i % order.size],
       angle: rng.float() * tau,
       paper,
-      tile_side: tile_side_for(gifts.get(i)),
-      present: gifts.get(i),
+      tile_side: tile_side_for(presents.get(i)),
+      present: presents.get(i),
     })
   }
 
@@ -75,22 +75,23 @@ spec fn generator_at(seed: u64, place: Int) -> random.Rng {
   rng
 }
 
-fn tile_side_for(present: Present?) -> png.Side {
-  claim result == match present {
-    some(gift) if gift.middle < 50 => 300
-    some(gift) if gift.middle < 100 => 600
+fn tile_side_for(wrapped: Present?) -> png.Side {
+  claim result == match wrapped {
+    some(present) if present.middle < 50 => 300
+    some(present) if present.middle < 100 => 600
     else => 1200
   }
 
-  if present is some(gift) { gift.repeat_inches() * dots_per_inch } else { full_tile_side }
+  if wrapped is some(present) { present.repeat_inches() * dots_per_inch } else { full_tile_side }
 }
 
 pub fn Sheet.grid(self) -> Grid {
-  claim if @present is some(gift) {
-    result == @paper.grid(gift.cut()) and @paper.covers(result.across, result.down, gift.cut())
+  claim if @present is some(present) {
+    result == @paper.grid(present.cut())
+      and @paper.covers(result.across, result.down, present.cut())
   }
 
-  if @present is some(gift) { @paper.grid(gift.cut()) } else { Grid { across: 1, down: 1 } }
+  if @present is some(present) { @paper.grid(present.cut()) } else { Grid { across: 1, down: 1 } }
 }
 
 pub fn Sheet.caption(self) -> Text {

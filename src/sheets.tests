@@ -21,17 +21,17 @@ test "other paper keeps the same maps, colors and angles" (seed: u64, paper: Pap
 
 test "a tile doesn't depend on what its film was used for before" {
   (earlier_side, tile_side) = (each(15, 30, 60), each(15, 30, 60))
-  designs = design(1, lace_winners(2), :a4)
+  sheets = design(1, lace_winners(2), :a4)
   (earlier, sheet) =
-    (Sheet { ..designs[0], tile_side: earlier_side }, Sheet { ..designs[1], tile_side })
+    (Sheet { ..sheets[0], tile_side: earlier_side }, Sheet { ..sheets[1], tile_side })
   var used = blank_film(30), fresh = blank_film(tile_side)
   _ = earlier.tile(edit used)
   expect sheet.tile(edit used) == sheet.tile(edit fresh)
 }
 
-test "a box takes its sheet's place, and only changes the repeat" (seed: u64, paper: Paper) {
-  gifts = ["49x49x35", "330x200x120", "50x50x50", "1x1x1"].filter_map(box => Present.read(box))
+test "a present takes its sheet's place, and only changes the repeat" (seed: u64, paper: Paper) {
+  presents = ["49x49x35", "330x200x120", "50x50x50", "1x1x1"].filter_map(text => Present.read(text))
   (plain, sides) = (design(seed, lace_winners(3), paper), [300, 1200, 600])
-  expect design(seed, lace_winners(3), paper, gifts)
-    == List.filled_by(3, i => Sheet { ..plain[i], present: gifts[i], tile_side: sides[i] })
+  expect design(seed, lace_winners(3), paper, presents)
+    == List.filled_by(3, i => Sheet { ..plain[i], present: presents[i], tile_side: sides[i] })
 }

@@ -33,7 +33,7 @@ test "favorites come first in their own order, and don't win again" {
   expect chosen([], 5, 9000, names: [solid]) == [solid]
 }
 
-test "named maps are the very winners that a search makes of them" (seed: u64) {
+test "favorites are the very winners that a search makes of them" (seed: u64) {
   ranked = looks.rank(search.run(seed, 3000, check: false).chaotic)
   won = choose(ranked, 20, 9000)
 
