@@ -35,7 +35,7 @@ pub fn Exposure.resize(edit self, side: Side) {
 fn sum_count(side: Side) -> Size { 2 * (side * side + side + 16) }
 
 // The system only provides memory when it's first written to, which takes a while.
-pub fn Exposure.touch_pages(edit self) {
+pub fn Exposure.touch_memory(edit self) {
   claim @side == old @side
 
   for at in 0..@sums.size by 1024 { @sums[at] = 0.0 }
@@ -73,7 +73,7 @@ const batch_size = width * stretch_steps
 const group_size = 16
 const batch_groups = batch_size / group_size
 
-// Points in a row, as the frame places them. The first is at `lead`, after the one before it.
+// Points in a row, as the frame projects them. The first is at `lead`, after the one before it.
 const lead = width
 
 type Batch {
@@ -81,7 +81,7 @@ type Batch {
   y: [F64; lead + batch_size] = [0.0; lead + batch_size],
 }
 
-// What a group of points adds to the sums. From its `place_of` on, each point has four numbers in
+// What a group of points adds to the sums. From its `offset_of` on, each point has four numbers in
 // `upper` for the two cells from its `corner`, and four in `lower` for the two cells below those.
 type Shares {
   upper: [F32; 4 * group_size] = [0.0; 4 * group_size],
@@ -90,7 +90,7 @@ type Shares {
 }
 
 // This order takes the fewest shuffles to make.
-inline fn place_of(point: Int) -> Int { point % 4 * group_size + point / 4 * 4 }
+inline fn offset_of(point: Int) -> Int { point % 4 * group_size + point / 4 * 4 }
 
 // Replaces the sums with those of `route`. `frame` measures in cells, from the square's center.
 // Each point is shared among the four cells around it, so that fine threads come out smooth.
@@ -124,30 +124,37 @@ inline fn Batch.retrace(edit self, route: Route, first: Size, frame: Frame) {
   claim every lane in 0..width { @has_stretch(route, first, frame, lane, stretch_steps) }
 
   (maps, starts) = (route.maps(), route.starts(first))
-  before = frame.place(starts.get(0))
+  before = frame.project(starts.get(0))
   (@x[lead - 1], @y[lead - 1]) = (before.x, before.y)
 
   var x = copy starts.x, y = copy starts.y
   for block in 0..stretch_steps / width {
     invariant route.is_retraced(x, y, first, block * width)
 
-    var placed_x = [[0.0; width]; width], placed_y = [[0.0; width]; width]
+    var projected_x = [[0.0; width]; width], projected_y = [[0.0; width]; width]
     for step in 0..width {
       invariant every s in 0..step {
         every k in 0..width {
-          is_placed(placed_x[s][k], placed_y[s][k], route, frame, first + k, block * width + s)
+          is_projected(
+            projected_x[s][k],
+            projected_y[s][k],
+            route,
+            frame,
+            first + k,
+            block * width + s,
+          )
         }
       }
 
       maps.advance(edit x, edit y)
       prove route.is_retraced(x, y, first, block * width + step + 1)
       for k in 0..width {
-        p = frame.place(Point { x: x[k], y: y[k] })
-        (placed_x[step][k], placed_y[step][k]) = (p.x, p.y)
+        p = frame.project(Point { x: x[k], y: y[k] })
+        (projected_x[step][k], projected_y[step][k]) = (p.x, p.y)
       }
     }
 
-    (steps_x, steps_y) = (lanes.transposed(placed_x), lanes.transposed(placed_y))
+    (steps_x, steps_y) = (lanes.transposed(projected_x), lanes.transposed(projected_y))
     for lane in 0..width {
       invariant every k in 0..width {
         @has_stretch(route, first, frame, k, block * width + if k < lane { width } else { 0 })
@@ -172,7 +179,7 @@ spec fn Batch.has_stretch(
   require 0 <= lane < width, steps <= stretch_steps
 
   every step in 0..steps {
-    is_placed(
+    is_projected(
       @x[lead + lane * stretch_steps + step],
       @y[lead + lane * stretch_steps + step],
       route,
@@ -184,9 +191,9 @@ spec fn Batch.has_stretch(
 }
 
 // Whether (x, y) is where the frame puts one of a stretch's points, if the route has that stretch.
-spec fn is_placed(x: F64, y: F64, route: Route, frame: Frame, stretch: Int, step: Int) -> Bool {
+spec fn is_projected(x: F64, y: F64, route: Route, frame: Frame, stretch: Int, step: Int) -> Bool {
   if stretch * stretch_steps < route.points {
-    identical(Point { x, y }, frame.place(route.after(stretch * stretch_steps + step + 1)))
+    identical(Point { x, y }, frame.project(route.after(stretch * stretch_steps + step + 1)))
   }
 }
 
@@ -234,7 +241,7 @@ inline fn add(edit sums: [F32], side: Side, shares: Shares, next: Shares) {
 
     at = 2 * Int(shares.corner[point])
     edit cells = sums[at..at + 2 * side + 4]
-    for k in 0..4 { cells[k] += shares.upper[place_of(point) + k] }
-    for k in 0..4 { cells[2 * side + k] += shares.lower[place_of(point) + k] }
+    for k in 0..4 { cells[k] += shares.upper[offset_of(point) + k] }
+    for k in 0..4 { cells[2 * side + k] += shares.lower[offset_of(point) + k] }
   }
 }

@@ -7,10 +7,10 @@ import ./winners
 fn plain_cells(route: Route, frame: Frame, side: Side) -> List<Hits> {
   last = F64(side - 1)
   var hits = List.filled(side * side, Hits {})
-  var at = trial.end_of(route.map), before = frame.place(at)
+  var at = trial.end_of(route.map), before = frame.project(at)
   for _ in 0..route.points {
     at = route.map.next(at)
-    p = frame.place(at)
+    p = frame.project(at)
     travel = ((p.x - before.x).powi(2) + (p.y - before.y).powi(2)).sqrt()
     before = p
 

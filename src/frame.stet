@@ -1,5 +1,5 @@
 // Fits a cloud of points into the unit circle. Most attractors are slivers as they come, so the
-// cloud is first stretched until it spreads equally in every direction.
+// cloud is first scaled until it spreads equally in every direction.
 import ./lanes { Points }
 import ./quadratic { Point }
 
@@ -9,16 +9,16 @@ pub type Frame { xx: F64, xy: F64, yx: F64, yy: F64, center: Point = Point { x: 
 // A cloud that spreads less than this in some direction is a dot or a straight line.
 const least_variance = 1e-10
 
-pub inline fn Frame.place(self, p: Point) -> Point {
+pub inline fn Frame.project(self, p: Point) -> Point {
   Point { x: @xx * p.x + @xy * p.y - @center.x, y: @yx * p.x + @yy * p.y - @center.y }
 }
 
 // Returns none if the cloud has no breadth, or isn't finite.
 pub fn around(cloud: [Point]) -> Frame? {
   var frame = try evened(cloud)
-  var low = frame.place(try cloud.first()), high = low
+  var low = frame.project(try cloud.first()), high = low
   for point in cloud {
-    p = frame.place(point)
+    p = frame.project(point)
     low = Point { x: min(low.x, p.x), y: min(low.y, p.y) }
     high = Point { x: max(high.x, p.x), y: max(high.y, p.y) }
   }
@@ -26,7 +26,7 @@ pub fn around(cloud: [Point]) -> Frame? {
   frame.center = Point { x: (low.x + high.x) / 2.0, y: (low.y + high.y) / 2.0 }
   var farthest = 0.0
   for point in cloud {
-    p = frame.place(point)
+    p = frame.project(point)
     farthest = max(farthest, p.x * p.x + p.y * p.y)
   }
 
@@ -79,12 +79,12 @@ pub inline fn Frames.blank<n>() -> Frames<n> {
   Frames { xx: [0.0; n], yx: [0.0; n], yy: [0.0; n], center: Points.all(Point { x: 0.0, y: 0.0 }) }
 }
 
-pub inline fn Frames.place<n>(self, lane: Int, x: F64, y: F64) -> Point {
+pub inline fn Frames.project<n>(self, lane: Int, x: F64, y: F64) -> Point {
   Point { x: @xx[lane] * x - @center.x[lane], y: @yx[lane] * x + @yy[lane] * y - @center.y[lane] }
 }
 
 // Does what `around` does for the cloud in each lane, given the totals of its points in order. If a
-// cloud has no frame, or is too vast to measure, all its points are put in one place.
+// cloud has no frame, or is too vast to measure, all its points are put on one spot.
 //
 // The clouds barely fit in the cache, so each pass begins where the last one ended.
 pub inline fn around_each<n>(clouds: [Points<n>], totals: Points<n>) -> Frames<n> {
@@ -129,7 +129,7 @@ pub inline fn around_each<n>(clouds: [Points<n>], totals: Points<n>) -> Frames<n
   var farthest = [0.0; n]
   for row in clouds {
     for k in 0..n {
-      p = frames.place(k, row.x[k], row.y[k])
+      p = frames.project(k, row.x[k], row.y[k])
       farthest[k] = larger(p.x * p.x + p.y * p.y, farthest[k])
     }
   }

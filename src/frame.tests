@@ -9,12 +9,12 @@ test "a thin, slanted ellipse far from the origin becomes the unit circle, at an
   })
 
   frame = (around(ellipse) else panic("an ellipse has breadth")).turned(each(0.0, 1.0, 4.0))
-  expect ellipse.all(p => (radius(frame.place(p)) - 1.0).abs() < 1e-4)
+  expect ellipse.all(p => (radius(frame.project(p)) - 1.0).abs() < 1e-4)
 }
 
 test "every point of a cloud fits" (pairs: List<(i16, i16)>) {
   cloud = pairs.map(((x, y)) => Point { x: F64(x) / 40.0, y: F64(y) / 40.0 })
-  if around(cloud) is some(frame) { expect cloud.all(p => radius(frame.place(p)) < 1.000_001) }
+  if around(cloud) is some(frame) { expect cloud.all(p => radius(frame.project(p)) < 1.000_001) }
 }
 
 test "a dot, a line or a runaway has no frame" {

@@ -23,7 +23,7 @@ fn Reader.bit(edit self) -> Int {
 
 fn Reader.number(edit self, count: Int) -> Int {
   var n = 0
-  for place in 0..count { n += @bit() << place }
+  for position in 0..count { n += @bit() << position }
   n
 }
 

@@ -94,7 +94,7 @@ inline fn draw_and_mark(
     }
 
     for k in 0..width {
-      p = frames.place(k, row.x[k], row.y[k])
+      p = frames.project(k, row.x[k], row.y[k])
       waiting[k] = u32(k * grid * grid) + u32(cell(p.y)) * grid + u32(cell(p.x))
     }
 
@@ -130,7 +130,7 @@ inline fn rows_of(marks: [u8]) -> [u64; grid] {
 pub fn detail_of(fitted: Frame, cloud: [Point]) -> Int? {
   var rows = [u64(0); grid]
   for point in cloud {
-    p = fitted.place(point)
+    p = fitted.project(point)
     rows[cell(p.y)] |= u64(1) << cell(p.x)
   }
 

@@ -17,7 +17,7 @@ pub table Paper | width: png.Length | height: png.Length {
 const strip = 180
 
 // How far each page begins from the one before it, in dots.
-pub fn stride(page: png.Length) -> Int { page - strip }
+pub fn stride(page_length: png.Length) -> Int { page_length - strip }
 
 // Every page is upright.
 pub data Grid { across: Count, down: Count }
@@ -46,9 +46,9 @@ fn Paper.grid_over(self, width: Size, height: Size) -> Grid {
   Grid { across: pages_in_line(width, @width), down: pages_in_line(height, @height) }
 }
 
-fn pages_in_line(millimeters: Size, page: png.Length) -> Count {
+fn pages_in_line(millimeters: Size, page_length: png.Length) -> Count {
   dots = (millimeters * dots_per_inch * 10).ceil_div(254)
-  if dots <= page { 1 } else { (dots - strip).ceil_div(stride(page)) }
+  if dots <= page_length { 1 } else { (dots - strip).ceil_div(stride(page_length)) }
 }
 
 pub spec fn Paper.covers(self, across: Int, down: Int, cut: Cut) -> Bool {
@@ -57,6 +57,6 @@ pub spec fn Paper.covers(self, across: Int, down: Int, cut: Cut) -> Bool {
 }
 
 // This compares true lengths, with nothing rounded. There are 3,000 dots in 254 mm.
-spec fn line_covers(pages: Int, page: Int, millimeters: Int) -> Bool {
-  (pages * page - (pages - 1) * 180) * 254 >= millimeters * 3000
+spec fn line_covers(pages: Int, page_length: Int, millimeters: Int) -> Bool {
+  (pages * page_length - (pages - 1) * 180) * 254 >= millimeters * 3000
 }

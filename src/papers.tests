@@ -20,9 +20,9 @@ test "210 mm is rounded up to one dot more than an A4 page" {
 test "a tie goes to the fewest across" { expect grid_of("150x120x25", :a4) == (1, 2) }
 
 // Adds one page at a time.
-fn plain_line(millimeters: Int, page: Int) -> Int {
+fn plain_line(millimeters: Int, page_length: Int) -> Int {
   var pages = 1
-  while (pages * page - (pages - 1) * 180) * 254 < millimeters * 3000 { pages += 1 }
+  while (pages * page_length - (pages - 1) * 180) * 254 < millimeters * 3000 { pages += 1 }
   pages
 }
 

@@ -26,11 +26,11 @@ data Patch { x: Size, pixel: u32 }
 
 // Where a copy's center goes, in halves of a tile, and which way its stamp's rows and columns run.
 // They're laid down in this order.
-table Placement | is_small: Bool | x: Int | y: Int | across: Int | down: Int {
-  upright       | false          | 1      | 1      | 1           | 1
-  upside_down   | false          | 0      | 0      | -1          | -1
-  turned_right  | true           | 1      | 0      | -1          | 1
-  turned_left   | true           | 0      | 1      | 1           | -1
+table Pose     | is_small: Bool | x: Int | y: Int | across: Int | down: Int {
+  upright      | false          | 1      | 1      | 1           | 1
+  upside_down  | false          | 0      | 0      | -1          | -1
+  turned_right | true           | 1      | 0      | -1          | 1
+  turned_left  | true           | 0      | 1      | 1           | -1
 }
 
 pub fn tile(motif: Motif, palette: Palette, side: png.Side) -> Tile {
@@ -109,13 +109,13 @@ inline fn put_pixel(edit rgb: [u8], x: Size, pixel: u32) {
   rgb[3 * x..3 * x + 3].copy_from(pixel.le_bytes()[..3])
 }
 
-fn Tile.stamp(self, place: Placement) -> read Stamp {
-  if place.is_small { @stamps.small } else { @stamps.large }
+fn Tile.stamp(self, pose: Pose) -> read Stamp {
+  if pose.is_small { @stamps.small } else { @stamps.large }
 }
 
 // Which of a stamp's rows or columns falls on one of the tile's, if any does.
-fn Tile.on_stamp(self, place: Placement, at: Int, halves: Int, direction: Int) -> Int? {
-  size = @stamp(place).rows.size
+fn Tile.on_stamp(self, pose: Pose, at: Int, halves: Int, direction: Int) -> Int? {
+  size = @stamp(pose).rows.size
   found = (size / 2 + direction * (at - halves * (@side / 2))).floor_mod(@side)
   if found < size { found } else { none }
 }
@@ -123,15 +123,15 @@ fn Tile.on_stamp(self, place: Placement, at: Int, halves: Int, direction: Int) -
 // Passes on each run of a stamp's pixels in row y, with where it begins and whether it's reversed.
 // What goes over one edge of the tile comes back at the opposite one.
 inline fn Tile.each_run(self, y: Int, f: fn(Size, [u32], Bool)) {
-  for place in Placement.all {
-    row = @on_stamp(place, y, place.y, place.down) else continue
-    stamp = @stamp(place)
+  for pose in Pose.all {
+    row = @on_stamp(pose, y, pose.y, pose.down) else continue
+    stamp = @stamp(pose)
     (first, pixels) = (stamp.rows[row].first, stamp.rows[row].pixels[..])
     if pixels.is_empty() { continue }
 
-    is_reversed = place.across < 0
+    is_reversed = pose.across < 0
     leftmost = if is_reversed { first + pixels.size - 1 } else { first }
-    x = (place.x * (@side / 2) + place.across * (leftmost - stamp.rows.size / 2)).floor_mod(@side)
+    x = (pose.x * (@side / 2) + pose.across * (leftmost - stamp.rows.size / 2)).floor_mod(@side)
     fits = min(pixels.size, @side - x)
     wraps = pixels.size - fits
     f(x, if is_reversed { pixels[wraps..] } else { pixels[..fits] }, is_reversed)
@@ -159,10 +159,10 @@ fn Tile.overlaps(self, y: Int) -> List<Size> {
 
 fn Tile.exact_pixel(self, source: Motif, palette: Palette, x: Int, y: Int) -> u32 {
   var pixel = palette.bare()
-  for place in Placement.all {
-    column = @on_stamp(place, x, place.x, place.across) else continue
-    row = @on_stamp(place, y, place.y, place.down) else continue
-    ink = if place.is_small { source.shrunk_ink(row, column) } else { source.ink(column, row) }
+  for pose in Pose.all {
+    column = @on_stamp(pose, x, pose.x, pose.across) else continue
+    row = @on_stamp(pose, y, pose.y, pose.down) else continue
+    ink = if pose.is_small { source.shrunk_ink(row, column) } else { source.ink(column, row) }
     pixel = palette.over(pixel, ink)
   }
 

@@ -36,24 +36,24 @@ pub fn tile(large: Motif, palette: Palette, side: png.Side) -> List<u8> {
   paper = palettes.color(palette.paper).bytes()
   var rgb = List.filled_by(side * side * 3, i => paper[i % 3])
   (small, half) = (shrunk(large, 3), side / 2)
-  stamp(edit rgb, side, large, palette, Placement { x: half, y: half, quarter_turns: 0 })
-  stamp(edit rgb, side, large, palette, Placement { x: 0, y: 0, quarter_turns: 2 })
-  stamp(edit rgb, side, small, palette, Placement { x: half, y: 0, quarter_turns: 1 })
-  stamp(edit rgb, side, small, palette, Placement { x: 0, y: half, quarter_turns: 3 })
+  stamp(edit rgb, side, large, palette, Pose { x: half, y: half, quarter_turns: 0 })
+  stamp(edit rgb, side, large, palette, Pose { x: 0, y: 0, quarter_turns: 2 })
+  stamp(edit rgb, side, small, palette, Pose { x: half, y: 0, quarter_turns: 1 })
+  stamp(edit rgb, side, small, palette, Pose { x: 0, y: half, quarter_turns: 3 })
   rgb
 }
 
 // Where a copy's center goes.
-data Placement { x: Int, y: Int, quarter_turns: Int }
+data Pose { x: Int, y: Int, quarter_turns: Int }
 
 // What goes over one edge of the tile comes back at the opposite one.
-fn stamp(edit rgb: [u8], side: png.Side, motif: Motif, palette: Palette, place: Placement) {
+fn stamp(edit rgb: [u8], side: png.Side, motif: Motif, palette: Palette, pose: Pose) {
   for i, ink in motif.cells {
     if ink.strength == 0.0 { continue }
     var x = i % motif.side - motif.side / 2, y = i / motif.side - motif.side / 2
-    for _ in 0..place.quarter_turns { (x, y) = (-y, x) }
+    for _ in 0..pose.quarter_turns { (x, y) = (-y, x) }
 
-    at = ((place.y + y).floor_mod(side) * side + (place.x + x).floor_mod(side)) * 3
+    at = ((pose.y + y).floor_mod(side) * side + (pose.x + x).floor_mod(side)) * 3
     under = Color { red: F64(rgb[at]), green: F64(rgb[at + 1]), blue: F64(rgb[at + 2]) }
     rgb[at..at + 3].copy_from(under.toward(palette.ink(ink.shade), ink.strength).bytes())
   }

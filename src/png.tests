@@ -2,9 +2,9 @@ import random
 import ./inflate
 import ./plain_zlib
 
-fn file_of(side: Side, tile: [u8], page: Page, comment: Str) -> List<u8> {
+fn file_of(side: Side, tile: [u8], canvas: Canvas, comment: Str) -> List<u8> {
   var file = List<u8>()
-  plan = Plan.new(side, page)
+  plan = Plan.new(side, canvas)
   pieces = List.filled_by(plan.piece_count(), number => {
     plan.piece(number, (y, edit rgb) => rgb.copy_from(tile.chunk(y, side * 3)))
   })
@@ -29,8 +29,8 @@ fn chunks_of(file: [u8]) -> Map<Text, List<u8>> {
 }
 
 test "the file gives its size, resolution and comment" {
-  page = Page { width: 258, height: 3, dots_per_inch: 300 }
-  chunks = chunks_of(file_of(1, [1, 2, 3], page, "for Ann"))
+  canvas = Canvas { width: 258, height: 3, dots_per_inch: 300 }
+  chunks = chunks_of(file_of(1, [1, 2, 3], canvas, "for Ann"))
   expect chunks.keys() == ["IHDR", "pHYs", "tEXt", "IDAT", "IEND"]
   expect chunks["IHDR"] == [0, 0, 1, 2, 0, 0, 0, 3, 8, 2, 0, 0, 0]
   expect chunks["pHYs"] == [0, 0, 0x2e, 0x23, 0, 0, 0x2e, 0x23, 1]  // 11,811 dots a meter
@@ -48,14 +48,14 @@ fn expect_repeats(side: Side, tile: [u8], width: Length, height: Length) {
     }
   }
 
-  stream = chunks_of(file_of(side, tile, Page { width, height, dots_per_inch: 72 }, ""))["IDAT"]
+  stream = chunks_of(file_of(side, tile, Canvas { width, height, dots_per_inch: 72 }, ""))["IDAT"]
   expect inflate.decompress(stream) == expected
   expect stream == plain_zlib.compress(expected, [3, side * 3])
 }
 
 type Small = Int where 1 <= it <= 20
 
-test "the tile repeats across the page, and is cut off at its edges" (
+test "the tile repeats across the canvas, and is cut off at its edges" (
   side: Small,
   width: Small,
   height: Small,
@@ -65,7 +65,7 @@ test "the tile repeats across the page, and is cut off at its edges" (
 }
 
 // Black matches the zero that begins each line, so matches run on from one band into the next.
-test "a tall page that's mostly black has the plain bytes" (side: u8, width: Small, bright: u8) {
+test "a tall canvas that's mostly black has the plain bytes" (side: u8, width: Small, bright: u8) {
   var rng = random.new(bright)
   tile_side = 1 + Int(side) / 4
   tile = rng.bytes(tile_side * tile_side * 3).map(byte => if byte < bright / 4 { byte } else { 0 })

@@ -1,7 +1,7 @@
 // The trial, run on many maps side by side with vector instructions.
 //
 // All the maps take each stage together. Between stages, those that have a verdict leave, and the
-// last of the rest take their places, so that the vectors stay full. Within a stage a runaway just
+// last of the rest take their slots, so that the vectors stay full. Within a stage a runaway just
 // overflows in its own lane, since no operation mixes lanes.
 part screen_stages, screen_dismissal, screen_terms
 

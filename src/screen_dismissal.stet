@@ -65,7 +65,7 @@ inline fn Pool.judge_repeats(
   }
 }
 
-// Moves the last of the maps that stay into the places of those that don't.
+// Moves the last of the maps that stay into the slots of those that don't.
 inline fn Pool.close_gaps(edit self, stage: ProofOnly<Int>, has_companions: ProofOnly<Bool>) {
   proved require 0 <= stage < trial.stage_count and @is_marked(stage, has_companions)
   claim identical(@maps, old @maps) and @is_after(stage + 1, has_companions)

@@ -49,11 +49,11 @@ simd fn Block.measure(edit self, maps: Maps<width>, stage: ProofOnly<Int>) {
 
   var x = copy @orbits.x, y = copy @orbits.y
   var inside = [lanes.flag_set; width], nearest = [F64.infinity(); width]
-  var companion_x = @companions.x, companion_y = @companions.y, stretch = [1.0; width]
+  var companion_x = @companions.x, companion_y = @companions.y, stage_factor = [1.0; width]
   for leg in 0..trial.measuring_legs {
     invariant shows_repeats(nearest, maps, from, leg)
     invariant every k in 0..width {
-      identical(stretch[k], trial.stretch_over(maps.lane(k), legs_done, leg))
+      identical(stage_factor[k], trial.gap_factor_over(maps.lane(k), legs_done, leg))
     }
 
     for step in 0..leg_steps {
@@ -74,10 +74,10 @@ simd fn Block.measure(edit self, maps: Maps<width>, stage: ProofOnly<Int>) {
     }
 
     note_nearest(edit nearest, x, y, @orbits)
-    pull_in(edit companion_x, edit companion_y, edit stretch, x, y)
+    pull_in(edit companion_x, edit companion_y, edit stage_factor, x, y)
   }
 
-  add_logarithms(edit @growth, stretch)
+  add_logarithms(edit @growth, stage_factor)
   @end_stage(x, y, inside, nearest)
   @companions = Points { x: companion_x, y: companion_y }
 
@@ -85,13 +85,20 @@ simd fn Block.measure(edit self, maps: Maps<width>, stage: ProofOnly<Int>) {
   proof results_follow(self, maps, stage, inside, nearest)
 }
 
-// Pulls each companion back in, and multiplies `stretch` by the factor by which its gap had grown.
-inline fn pull_in(edit companion_x: Row, edit companion_y: Row, edit stretch: Row, x: Row, y: Row) {
+// Pulls each companion back in, and multiplies `stage_factor` by the factor by which its gap had
+// grown.
+inline fn pull_in(
+  edit companion_x: Row,
+  edit companion_y: Row,
+  edit stage_factor: Row,
+  x: Row,
+  y: Row,
+) {
   spec strayed = Points { x: old companion_x, y: old companion_y }
   claim every k in 0..width {
     at = Point { x: x[k], y: y[k] }
     identical(Point { x: companion_x[k], y: companion_y[k] }, trial.pulled_in(strayed.get(k), at))
-      and identical(stretch[k], (old stretch)[k] * trial.gap_factor(strayed.get(k), at))
+      and identical(stage_factor[k], (old stage_factor)[k] * trial.gap_factor(strayed.get(k), at))
   }
 
   for k in 0..width {
@@ -100,14 +107,14 @@ inline fn pull_in(edit companion_x: Row, edit companion_y: Row, edit stretch: Ro
     shrink = 1.0 / factor
     companion_x[k] = x[k] + dx * shrink
     companion_y[k] = y[k] + dy * shrink
-    stretch[k] *= factor
+    stage_factor[k] *= factor
   }
 }
 
-inline fn add_logarithms(edit growth: Row, stretch: Row) {
-  claim every k in 0..width { identical(growth[k], (old growth)[k] + stretch[k].ln()) }
+inline fn add_logarithms(edit growth: Row, stage_factor: Row) {
+  claim every k in 0..width { identical(growth[k], (old growth)[k] + stage_factor[k].ln()) }
 
-  for k in 0..width { growth[k] += stretch[k].ln() }
+  for k in 0..width { growth[k] += stage_factor[k].ln() }
 }
 
 // It passes over a NaN, which is near nothing.

@@ -56,9 +56,9 @@ test "a search finds what judging each drawn code alone would" (seed: u64) {
 }
 
 // A quotient's rounding is likeliest to matter when the digits below it are all lowest or highest.
-test "every digit is made right in lanes, in every place, between extreme digits" {
-  for place in 0..12 {
-    unit = 25.pow(place)
+test "every digit is made right in lanes, in every position, between extreme digits" {
+  for position in 0..12 {
+    unit = 25.pow(position)
     for above in [0, 25.pow(12) - 25 * unit] {
       for below in [0, unit - 1] {
         numbers = List.filled_by(25, digit => Number(above + digit * unit + below))

@@ -103,7 +103,7 @@ pub fn blank_film(tile_side: png.Side = full_tile_side) -> Exposure {
   claim result.side == pattern.motif_side(tile_side)
 
   var film = Exposure.new(pattern.motif_side(tile_side))
-  film.touch_pages()
+  film.touch_memory()
   film
 }
 
@@ -119,5 +119,5 @@ pub fn Sheet.tile(self, edit film: Exposure) -> Tile {
 }
 
 pub fn Sheet.plan(self) -> png.Plan {
-  png.Plan.new(@tile_side, png.Page { width: @paper.width, height: @paper.height, dots_per_inch })
+  png.Plan.new(@tile_side, png.Canvas { width: @paper.width, height: @paper.height, dots_per_inch })
 }

@@ -33,25 +33,25 @@ const inked: u32 = 1 << 24
 const doubtful: u32 = 1 << 25
 
 // How many small rows are made in one job, along with their large ones.
-const strip_rows = 23
+const swath_rows = 23
 
-data Strip { large: List<Span> = [], small: List<u32> = [] }
+data Swath { large: List<Span> = [], small: List<u32> = [] }
 
 pub fn of(motif: Motif, palette: Palette) -> Stamps {
   claim result.large.rows.size == motif.film.side
 
   (side, small_side) = (motif.film.side, motif.film.side / shrinkage)
-  strips = parallel.filled_by(side.ceil_div(strip_rows * shrinkage), number => {
-    top = number * strip_rows * shrinkage
-    paint_strip(motif, palette, top, min(top + strip_rows * shrinkage, side))
+  swaths = parallel.filled_by(side.ceil_div(swath_rows * shrinkage), number => {
+    top = number * swath_rows * shrinkage
+    paint_swath(motif, palette, top, min(top + swath_rows * shrinkage, side))
   })
 
   var large = List<Span>(), small = List<u32>()
-  for number, strip in take strips {
-    invariant large.size == min(number * strip_rows * shrinkage, side) and fit_within(large, side)
+  for number, swath in take swaths {
+    invariant large.size == min(number * swath_rows * shrinkage, side) and fit_within(large, side)
 
-    small.extend(strip.small)
-    large.append(strip.large)
+    small.extend(swath.small)
+    large.append(swath.large)
   }
 
   Stamps { large: Stamp { rows: large }, small: on_its_side(small, small_side) }
@@ -74,18 +74,18 @@ fn on_its_side(pixels: [u32], side: Size) -> Stamp {
 
 // `strengths` and `shades` are totals down each column of the small row that's being made. Each
 // shade is weighted by its strength.
-fn paint_strip(motif: Motif, palette: Palette, top: Size, bottom: Size) -> Strip {
+fn paint_swath(motif: Motif, palette: Palette, top: Size, bottom: Size) -> Swath {
   require top <= bottom
   claim result.large.size == bottom - top and fit_within(result.large, motif.film.side)
 
   (side, brush) = (motif.film.side, Brush.new(motif, palette))
   room = side.round_up(width * shrinkage)
-  var strip = Strip {}, pixels = List.filled(room, u32(0))
+  var swath = Swath {}, pixels = List.filled(room, u32(0))
   var strengths = List.filled(room, F32(0)), shades = List.filled(room, F32(0))
   for y in top..bottom {
     brush.estimate_large(motif, y, edit pixels, edit strengths, edit shades)
     settle(edit pixels, side, x => palette.over(palette.bare(), motif.ink(x, y)))
-    strip.large.push(trimmed(pixels[..side]))
+    swath.large.push(trimmed(pixels[..side]))
 
     if y % shrinkage == shrinkage - 1 {
       brush.estimate_small(strengths, shades, edit pixels[..room / shrinkage])
@@ -93,13 +93,13 @@ fn paint_strip(motif: Motif, palette: Palette, top: Size, bottom: Size) -> Strip
         palette.over(palette.bare(), motif.shrunk_ink(x, y / shrinkage))
       })
 
-      strip.small.extend(pixels[..side / shrinkage])
+      swath.small.extend(pixels[..side / shrinkage])
       strengths.fill(0.0)
       shades.fill(0.0)
     }
   }
 
-  strip
+  swath
 }
 
 // Replaces any doubtful pixels among the first `count` with exact ones.

@@ -100,10 +100,10 @@ pub fn judge(map: Quadratic) -> Verdict {
 
     proof measuring_begins_at(stage)
     proof dismissal_decides(map, settling_stages + stage + 1)
-    stretch =
+    stage_factor =
       orbit.measure(edit companion, proof_only(stage * measuring_legs)) else return :flew_apart
     if orbit.has_repeated { return repeating(map, orbit.at) }
-    growth += stretch.ln()
+    growth += stage_factor.ln()
   }
 
   finished(growth)
@@ -157,18 +157,18 @@ fn Orbit.measure(edit self, edit companion: Point, legs_done: ProofOnly<Int>) ->
   proved require legs_done >= 0 and has_reached(self, @map, 1024 + legs_done * leg_steps)
   proved require identical(companion, companion_after(@map, legs_done))
   claim is_true_run(old self, self, measuring_legs * leg_steps, result is not none)
-  claim if result is some(stretch) {
+  claim if result is some(stage_factor) {
     notes_repeats(old self, self, measuring_legs)
-      and identical(stretch, stretch_over(@map, legs_done, measuring_legs))
+      and identical(stage_factor, gap_factor_over(@map, legs_done, measuring_legs))
       and identical(companion, companion_after(@map, legs_done + measuring_legs))
   }
 
   anchor = @at
-  var stretch = 1.0
+  var stage_factor = 1.0
   for leg in 0..measuring_legs {
     invariant is_true_run(old self, self, leg * leg_steps, true)
     invariant notes_repeats(old self, self, leg)
-    invariant identical(stretch, stretch_over(@map, legs_done, leg))
+    invariant identical(stage_factor, gap_factor_over(@map, legs_done, leg))
     invariant identical(companion, companion_after(@map, legs_done + leg))
 
     if not @run_leg(anchor) { return none }
@@ -182,10 +182,10 @@ fn Orbit.measure(edit self, edit companion: Point, legs_done: ProofOnly<Int>) ->
     factor = (dx * dx + dy * dy).sqrt() * (1.0 / companion_gap)
     shrink = 1.0 / factor
     companion = Point { x: @at.x + dx * shrink, y: @at.y + dy * shrink }
-    stretch *= factor
+    stage_factor *= factor
   }
 
-  stretch
+  stage_factor
 }
 
 fn Orbit.run_leg(edit self, anchor: Point) -> Bool {

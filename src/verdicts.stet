@@ -62,10 +62,10 @@ pub spec fn pulled_in(companion: Point, at: Point) -> Point {
 }
 
 // The factor by which the gap grows in the `legs` legs that follow the first `from`.
-pub spec fn stretch_over(map: Quadratic, from: Int, legs: Int) -> F64 {
+pub spec fn gap_factor_over(map: Quadratic, from: Int, legs: Int) -> F64 {
   if legs <= 0 { return 1.0 }
   strayed = moved(map, companion_after(map, from + legs - 1), leg_steps)
-  stretch_over(map, from, legs - 1)
+  gap_factor_over(map, from, legs - 1)
     * gap_factor(strayed, position(map, 1024 + (from + legs) * leg_steps))
 }
 
@@ -73,7 +73,7 @@ pub spec fn stretch_over(map: Quadratic, from: Int, legs: Int) -> F64 {
 pub spec fn growth_after(map: Quadratic, stages: Int) -> F64 {
   if stages <= 0 { return 0.0 }
   growth_after(map, stages - 1)
-    + stretch_over(map, (stages - 1) * measuring_legs, measuring_legs).ln()
+    + gap_factor_over(map, (stages - 1) * measuring_legs, measuring_legs).ln()
 }
 
 proof fn measuring_begins_at(stage: Int) {

@@ -11,7 +11,7 @@ const shortest_match = 3
 pub const longest_match = 258
 const end_of_block = 256
 
-// The codes for a stretch of data. Its last match covers `overrun` bytes of what follows it.
+// The codes for a part of the data. Its last match covers `overrun` bytes of what follows it.
 // `bytes` is padded with zeros to a whole number of words.
 pub type Part { bytes: List<u8>, bit_count: Size, checksum: Checksum, pub readonly overrun: Size }
 

@@ -68,15 +68,16 @@ def naming(names):
 
 # Naming a search's first winners changes no byte. Nor does naming them all to a search that never
 # draws them.
-for places in ["--seed 1 -n 12", "--seed 7 -p letter --box 198x129x20 --box 50x50x50 --box 9x9x9"]:
-    printed, files = wrap(places)
+for arguments in ["--seed 1 -n 12",
+                  "--seed 7 -p letter --box 198x129x20 --box 50x50x50 --box 9x9x9"]:
+    printed, files = wrap(arguments)
     names = maps_in(printed)
-    assert wrap(f"{places} {naming(names[:2])}") == (printed, files), places
-    assert wrap(f"{places} --candidates 1 {naming(names)}", preexec_fn=pin)[1] == files, places
+    assert wrap(f"{arguments} {naming(names[:2])}") == (printed, files), arguments
+    assert wrap(f"{arguments} --candidates 1 {naming(names)}", preexec_fn=pin)[1] == files, arguments
 
 # A winner that's named moves to the front and isn't printed again, so later places are unchanged.
 (plain, sheets), (printed, files) = wrap("--seed 1"), wrap("--seed 1 --map PEJNXDKDMTWD")
-assert maps_in(printed) == [maps_in(plain)[rank] for rank in [2, 0, 1, 3, 4, 5]], printed
+assert maps_in(printed) == [maps_in(plain)[place - 1] for place in [3, 1, 2, 4, 5, 6]], printed
 assert files[3:] == sheets[3:]
 
 # A favorite from place 4 gets its old colors back with its old seed and any three names before it.

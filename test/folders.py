@@ -29,11 +29,11 @@ def check(start, out):
         assert files == [os.path.realpath(os.path.join(top, start, out, SHEET))], (done, files)
 
 
-for start, place, ending in itertools.product(
+for start, path, ending in itertools.product(
     ["home", "elsewhere", "."], ["home", "home/plain", *LINKS], ["", "/", "/new/newer"]
 ):
-    check(start, "{top}/" + place + ending)
-    check(start, os.path.relpath(place, start) + ending)
+    check(start, "{top}/" + path + ending)
+    check(start, os.path.relpath(path, start) + ending)
 
 # With no --out, it's the working folder, however that was reached.
 for start in ["home", *LINKS]:

@@ -73,12 +73,12 @@ assert digests("sheets") == whole
 def draw_run(rng):
     """There are few choices of each option, so that runs often have some in common."""
     places = rng.randint(1, 3)
-    boxes = rng.choices(["49x49x35", "50x50x50", "198x129x20"], k=places)
+    presents = rng.choices(["49x49x35", "50x50x50", "198x129x20"], k=places)
     maps = rng.sample(["EEPHMOTLCTEE", "TUFXIHACDNMM", "PGTKKKYKCBPK"], rng.randint(0, places))
     return " ".join([
         f"--seed {rng.choice([1, 1, 11])} --paper {rng.choice(['a4', 'a4', 'letter'])}",
         f"--candidates {rng.choice([1000, 3000])}",
-        rng.choice([f"--sheets {places}", " ".join(f"--box {box}" for box in boxes)]),
+        rng.choice([f"--sheets {places}", " ".join(f"--box {each}" for each in presents)]),
         *(f"--map {name}" for name in maps),
     ])
 

@@ -82,11 +82,11 @@ for paper in sorted(PAPER_MM, key=PAPER_MM.get, reverse=True):
     report, files = run(paper, "--seed", "3", "-n", "2", "--paper", paper)
     captions = re.findall(r"^(\S+\.png): (.*)", report, re.M)
     assert len(captions) == 2
-    for rank, (name, caption) in enumerate(captions):
+    for place, (name, caption) in enumerate(captions, 1):
         rows = check_sheet(files[name], paper)
-        whole_caption, whole = largest.setdefault(rank, (caption, rows))
+        whole_caption, whole = largest.setdefault(place, (caption, rows))
         assert caption == whole_caption, (paper, caption, whole_caption)
-        assert rows == [row[:len(rows[0])] for row in whole[:len(rows)]], (paper, rank)
+        assert rows == [row[:len(rows[0])] for row in whole[:len(rows)]], (paper, place)
 
 # A search that comes up short saves what it has.
 assert len(run("short", "--seed", "1", "--candidates", "1000", "-n", "50", exit_code=1)[1]) == 10

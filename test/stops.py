@@ -9,7 +9,7 @@ import time
 from itertools import product
 from pathlib import Path
 
-SHEETS, BOXES = ["-n", "200"], ["--box", "2000x500x230"] * 3
+SHEETS, PRESENTS = ["-n", "200"], ["--box", "2000x500x230"] * 3
 
 
 def stop_run(sent, wanted, sheets_first, delay):
@@ -44,12 +44,12 @@ def heed_signals():
 
 
 # These leave only whole sheets. The last may have got its name too late to be reported.
-for sent, wanted in product((signal.SIGINT, signal.SIGTERM, signal.SIGHUP), (SHEETS, BOXES)):
+for sent, wanted in product((signal.SIGINT, signal.SIGTERM, signal.SIGHUP), (SHEETS, PRESENTS)):
     for attempt in range(8):
         others = stop_run(sent, wanted, attempt % 4, attempt * 0.003)
         assert len(others) <= 1 and all(name.startswith("wrap-1-") for name in others), others
 
 # No program can clean up after a kill. It leaves at most a hidden file for each of three savers.
-for attempt, wanted in product(range(4), (SHEETS, BOXES)):
+for attempt, wanted in product(range(4), (SHEETS, PRESENTS)):
     others = stop_run(signal.SIGKILL, wanted, 1, attempt * 0.003)
     assert len(others) <= 3 and all(name.startswith(("wrap-1-", ".")) for name in others), others

@@ -29,26 +29,26 @@ def check_joins(pages, paper, across, repeat):
         above.append(rows[-STRIP:])
 
 
-def check(search, paper, boxes, expected, exit_code=0):
-    """`expected` has a row for each box that gets a map. Returns each one's pages."""
-    arguments = " ".join([search, "--paper", paper] + [f"--box {box}" for box in boxes.split()])
+def check(search, paper, presents, expected, exit_code=0):
+    """`expected` has a row for each present that gets a map. Returns each one's pages."""
+    arguments = " ".join([search, "--paper", paper] + [f"--box {each}" for each in presents.split()])
     printed, files = wrap(arguments, exit_code=exit_code)
-    report, presents = SEARCHES[search], []
-    for place, (box, cut, across, down, repeat, code, looks) in enumerate(expected, 1):
-        report += (f"box {box}: cut {cut} mm, pages {across} across by {down} down, "
+    report, wrapped = SEARCHES[search], []
+    for place, (sides, cut, across, down, repeat, name, looks) in enumerate(expected, 1):
+        report += (f"box {sides}: cut {cut} mm, pages {across} across by {down} down, "
                    f"repeat {repeat} in\n")
         for row in range(1, down + 1):
             for column in range(1, across + 1):
-                report += (f"wrap-{search.split()[1]}-place{place}-{code}-{paper}-{box}-"
-                           f"r{row}c{column}.png: map {code}, exponent {looks}\n")
+                report += (f"wrap-{search.split()[1]}-place{place}-{name}-{paper}-{sides}-"
+                           f"r{row}c{column}.png: map {name}, exponent {looks}\n")
 
         pages, files = files[:across * down], files[across * down:]
-        presents.append(pages)
+        wrapped.append(pages)
 
     assert printed == report, printed
-    for pages, (_, _, across, _, repeat, _, _) in zip(presents, expected):
+    for pages, (_, _, across, _, repeat, _, _) in zip(wrapped, expected):
         check_joins(pages, paper, across, repeat)
-    return presents
+    return wrapped
 
 
 [large] = check("--seed 1", "a4", "330x200x120", [
@@ -84,11 +84,11 @@ check("--seed 1", "letter", "300x49x49 400x99x99", [
     ("400x99x99", "426 x 529", 3, 2, 2, "INSLBPKXPQTN", "0.102, peony"),
 ])
 
-# At 4 inches, a first page is the sheet whose place its box takes.
+# At 4 inches, a first page is the sheet whose place its present takes.
 sheets = wrap("--seed 1 -n 4")[1]
 assert (large[0], small[3][0]) == (sheets[0], sheets[3])
 
-# A box's pages don't depend on the others' sizes, even if one core prints them all on one film.
+# A present's pages don't depend on the others' sizes, even if one core prints them all on one film.
 others = wrap("--seed 1 --box 198x129x20 --box 50x50x50 --box 9x9x9 --box 20x150x100",
               preexec_fn=pin)
 assert [others[1][2], others[1][4]] == small[1] + small[3]
@@ -107,15 +107,15 @@ def distance(one, other):
 
 # A smaller repeat is the same design. Its ink is a little heavier, since no thread is thinner than
 # a dot, but it's far more like the sheet than the sheet's own mirror image is.
-for rank, side in [(0, 300), (1, 600), (2, 600)]:
-    full, shrunk = check_sheet(sheets[rank], "a4")[:1200], check_sheet(small[rank][0], "a4")[:side]
-    assert 4 * distance(full, shrunk) < distance(full, full[::-1]), rank
+for sheet, [page], side in zip(sheets, small, [300, 600, 600]):
+    full, shrunk = check_sheet(sheet, "a4")[:1200], check_sheet(page, "a4")[:side]
+    assert 4 * distance(full, shrunk) < distance(full, full[::-1]), side
 
 # If this digest has to change, everyone's saved seeds change too.
 digest = hashlib.sha256(b"".join(large + sum(small, []))).hexdigest()
 assert digest == "5b5e01e246b51b953011c23c1275d1fa019c193a1928e925084898c2ca75b1fb", digest
 
-# The largest grid gets all its pages, and so does a box after it.
+# The largest grid gets all its pages, and so does a present after it.
 printed, files = wrap("--seed 1 --box 2000x500x230 --box 1x1x1")
 assert "pages 8 across by 8 down" in printed and len(set(files)) == 65, printed
 
