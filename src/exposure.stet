@@ -13,18 +13,18 @@ pub inline fn Hits.step_length(self) -> F64 { F64(@travel) / F64(@count) }
 
 // `sums` has each cell's count and then its travel, row by row. After the square there's a gutter,
 // which catches the strays that fall outside it.
-pub type Exposure { pub readonly side: Side, sums: List<F32> }
+pub type Film { pub readonly side: Side, sums: List<F32> }
   // The gutter has room for a stray's four cells, and for a `row` that begins at the last cell.
   claim @sums.size == 2 * (@side * @side + @side + 16)
 
-pub fn Exposure.new(side: Side) -> Exposure {
+pub fn Film.new(side: Side) -> Film {
   claim result.side == side
 
-  Exposure { side, sums: List.filled(sum_count(side), F32(0)) }
+  Film { side, sums: List.filled(sum_count(side), F32(0)) }
 }
 
 // Keeps the memory, and leaves the sums for `expose` to replace.
-pub fn Exposure.resize(edit self, side: Side) {
+pub fn Film.resize(edit self, side: Side) {
   claim @side == side
 
   @side = side
@@ -35,26 +35,26 @@ pub fn Exposure.resize(edit self, side: Side) {
 fn sum_count(side: Side) -> Size { 2 * (side * side + side + 16) }
 
 // The system only provides memory when it's first written to, which takes a while.
-pub fn Exposure.touch_memory(edit self) {
+pub fn Film.touch_memory(edit self) {
   claim @side == old @side
 
   for at in 0..@sums.size by 1024 { @sums[at] = 0.0 }
 }
 
-pub fn Exposure.set_hits(edit self, cell: Int, hits: Hits) {
+pub fn Film.set_hits(edit self, cell: Int, hits: Hits) {
   require 0 <= cell < @side * @side
 
   (@sums[2 * cell], @sums[2 * cell + 1]) = (hits.count, hits.travel)
 }
 
-pub inline fn Exposure.hits(self, cell: Int) -> Hits {
+pub inline fn Film.hits(self, cell: Int) -> Hits {
   Hits { count: @sums[2 * cell], travel: @sums[2 * cell + 1] }
 }
 
 pub data Row { counts: [F32; 16], travels: [F32; 16] }
 
 // The hits on sixteen cells from `first` on. Any from `end` on count as bare.
-pub inline fn Exposure.row(self, first: Size, end: Size) -> Row {
+pub inline fn Film.row(self, first: Size, end: Size) -> Row {
   require first < end <= @side * @side
   claim never panics
 
@@ -96,7 +96,7 @@ inline fn offset_of(point: Int) -> Int { point % 4 * group_size + point / 4 * 4 
 // Each point is shared among the four cells around it, so that fine threads come out smooth.
 //
 // The sums are rounded as they grow, so the points have to be added in their order.
-pub simd fn Exposure.expose(edit self, route: Route, frame: Frame) {
+pub simd fn Film.expose(edit self, route: Route, frame: Frame) {
   claim @side == old @side
 
   @sums.fill(0.0)

@@ -33,11 +33,11 @@ fn Hits.add(edit self, share: F64, travel: F64) {
 }
 
 fn expect_plain_sums(points: Size, side: Side, angle: F64, zoom: F64) {
-  code = samples.code(samples.lace)
-  frame = winners.choose([code], 1, 9000)[0].frame.turned(angle, scale: zoom * F64(side) / 2.0)
-  route = routes.follow([code.map()], points)[0] else panic("lace stays bounded")
+  name = samples.name(samples.lace)
+  frame = winners.choose([name], 1, 9000)[0].frame.turned(angle, scale: zoom * F64(side) / 2.0)
+  route = routes.follow([name.map()], points)[0] else panic("lace stays bounded")
 
-  var film = Exposure.new(side)
+  var film = Film.new(side)
   film.sums.fill(7.0)  // The last sheet's sums mustn't show through.
   film.expose(route, frame)
   expect plain_pattern.hits_of(film) == plain_cells(route, frame, side)

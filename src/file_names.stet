@@ -4,7 +4,7 @@ part of pages
 proof fn names_match(one: Page, other: Page) {
   require one.file_name() == other.file_name()
   claim one.sheet.seed == other.sheet.seed and one.sheet.place == other.sheet.place
-  claim one.sheet.winner.code == other.sheet.winner.code
+  claim one.sheet.winner.name == other.sheet.winner.name
   claim one.sheet.paper == other.sheet.paper and one.sheet.present == other.sheet.present
   claim one.sheet.present is none or (one.row == other.row and one.column == other.column)
 
@@ -28,7 +28,7 @@ proof fn is_spelled(page: Page) {
 spec fn from_place(page: Page) -> [u8] { "place" + number(page.sheet.place, '-', from_map(page)) }
 
 spec fn from_map(page: Page) -> [u8] {
-  page.sheet.winner.code.letters().bytes + "-" + from_paper(page)
+  page.sheet.winner.name.letters().bytes + "-" + from_paper(page)
 }
 
 spec fn from_paper(page: Page) -> [u8] { page.sheet.paper.name.bytes + after_paper(page) }
@@ -59,7 +59,7 @@ proof fn numbers_match(one: Int, other: Int, mark: u8, rest: [u8], other_rest: [
 
 proof fn maps_match(one: Page, other: Page) {
   require from_map(one) == from_map(other)
-  claim one.sheet.winner.code == other.sheet.winner.code and from_paper(one) == from_paper(other)
+  claim one.sheet.winner.name == other.sheet.winner.name and from_paper(one) == from_paper(other)
 }
 
 proof fn papers_match(one: Page, other: Page) {

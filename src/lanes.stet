@@ -44,13 +44,13 @@ pub inline fn Maps.get<n>(self, lane: Int) -> Quadratic {
   Quadratic { a }
 }
 
-const half_codes = 25.pow(6)
+const half_names = 25.pow(6)
 
-// The maps whose codes have these numbers. A number is too long for a float, but half of one fits.
+// The maps whose names have these numbers. A number is too long for a float, but half of one fits.
 pub inline fn Maps.numbered<n>(numbers: [Number; n]) -> Maps<n> {
   var maps = Maps<n>.blank(), halves = [[i32(0); n]; 2]
   for k, number in numbers {
-    (halves[0][k], halves[1][k]) = (i32(number % half_codes), i32(number / half_codes))
+    (halves[0][k], halves[1][k]) = (i32(number % half_names), i32(number / half_names))
   }
 
   for half in 0..2 {

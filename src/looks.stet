@@ -3,7 +3,7 @@ import masks
 import parallel
 import ./frame { Frame, Frames }
 import ./lanes { Maps, Points }
-import ./quadratic { Code, Point }
+import ./quadratic { MapName, Point }
 import ./search { Find }
 import ./trial
 
@@ -19,7 +19,7 @@ const least_cells = 600
 const width = 8
 
 // Returns the finds that are fit to print, best first. Ties stay in their order.
-pub fn rank(finds: [Find]) -> List<Code> {
+pub fn rank(finds: [Find]) -> List<MapName> {
   job_size = (finds.size / 8).clamp(1, 512).round_up(width)
   jobs = parallel.filled_by(finds.size.ceil_div(job_size), job => {
     details(finds.chunk_up_to(job, job_size))
@@ -37,7 +37,7 @@ pub fn rank(finds: [Find]) -> List<Code> {
 
   // A score is positive, so its bits are in the same order as it is.
   rated.sort_by_int(((score, _)) => -Int(score.bits()))
-  rated.map(((_, index)) => finds[index].code)
+  rated.map(((_, index)) => finds[index].name)
 }
 
 // A byte for each cell of each lane's grid.
@@ -78,7 +78,7 @@ inline fn draw_and_mark(
 
   var maps = Maps<width>.blank(), starts = Points<width>.all(trial.start)
   for lane, find in group {
-    maps.set(lane, find.code.map())
+    maps.set(lane, find.name.map())
     starts.set(lane, find.end)
   }
 

@@ -1,21 +1,21 @@
 import ./samples
 
 fn find(letters: Str) -> Find {
-  code = samples.code(letters)
-  :chaotic(exponent) = trial.judge(code.map()) else panic("the samples are chaotic")
-  Find { code, exponent, end: trial.end_of(code.map()) }
+  name = samples.name(letters)
+  :chaotic(exponent) = trial.judge(name.map()) else panic("the samples are chaotic")
+  Find { name, exponent, end: trial.end_of(name.map()) }
 }
 
 test "lace ranks above a solid shape, wherever they stand in a group" {
   (lace, solid) = (find(samples.lace), find(samples.solid))
   var finds = List.filled(width + 2, solid)
   finds[each(0, width - 1, width, width + 1)] = lace
-  expect rank(finds) == [lace.code] + List.filled(width + 1, solid.code)
+  expect rank(finds) == [lace.name] + List.filled(width + 1, solid.name)
 }
 
 // Follows the orbit from its start, one step at a time.
 fn plain_detail(found: Find) -> Int? {
-  map = found.code.map()
+  map = found.name.map()
   var p = trial.start
   orbit = List.filled_by(4096 + sketch_steps, _ => {
     p = map.next(p)
@@ -30,18 +30,18 @@ test "a search's finds get the plain details, and are ranked by their plain scor
   plain = finds.map(plain_detail)
   expect details(finds) == plain
 
-  var rated = List<(F64, Code)>()
+  var rated = List<(F64, MapName)>()
   for i, found in finds {
-    rated.push((F64(plain[i] else continue) / (1.0 + 2.0 * found.exponent), found.code))
+    rated.push((F64(plain[i] else continue) / (1.0 + 2.0 * found.exponent), found.name))
   }
 
-  expect rank(finds) == rated.sorted_by(((score, _)) => -score).map(((_, code)) => code)
+  expect rank(finds) == rated.sorted_by(((score, _)) => -score).map(((_, name)) => name)
 }
 
 test "sketches that fly apart or have no breadth don't disturb the others" {
-  odd = samples.code(each("YYYYYYYYYYYY", "MMMMMMMMMMMM", "WMAMMMMMMMMM"))
+  odd = samples.name(each("YYYYYYYYYYYY", "MMMMMMMMMMMM", "WMAMMMMMMMMM"))
   var finds =
-    List.filled(width + 1, Find { code: odd, exponent: 0.1, end: trial.end_of(odd.map()) })
+    List.filled(width + 1, Find { name: odd, exponent: 0.1, end: trial.end_of(odd.map()) })
   finds[3] = find(samples.lace)
   expect details(finds) == finds.map(plain_detail)
   expect details(finds).count(detail => detail is not none) == 1

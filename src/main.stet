@@ -8,7 +8,7 @@ import ./looks
 import ./papers { Paper }
 import ./presents { Present }
 import ./press
-import ./quadratic { Code }
+import ./quadratic { MapName }
 import ./search
 import ./sheets
 import ./winners
@@ -29,7 +29,7 @@ data Options {
   seed: u64?,                   // the same seed gives the same sheets (random by default)
   sheets: Count?,               // how many sheets to make (6 by default)
   presents: List<Present>,      // a present's sides, each from 1 to 2000 mm (in place of --sheets)
-  favorites: List<Code>,        // a favorite map's name, which is twelve letters from A to Y
+  favorites: List<MapName>,     // a favorite map's name, which is twelve letters from A to Y
   paper: Paper = :a4,           // the size of each sheet or page
   out: cli.File?,               // the folder to save them in (this one by default)
   candidates: Count = 100_000,  // how many random maps to screen
@@ -112,12 +112,12 @@ fn run(options: Options) {
   // The favorites go to the press first, in the order given, and no map goes twice.
   claim before press.print(sheets, _, _, _) {
     options.favorites.size <= sheets.size <= options.sheet_count()
-      and every i, code in options.favorites { sheets[i].winner.code == code }
+      and every i, name in options.favorites { sheets[i].winner.name == name }
   }
 
   claim before press.print(sheets, _, _, _) {
     every i in 0..sheets.size {
-      every j in 0..i { sheets[i].winner.code != sheets[j].winner.code }
+      every j in 0..i { sheets[i].winner.name != sheets[j].winner.name }
     }
   }
 
@@ -154,7 +154,7 @@ fn run(options: Options) {
 }
 
 // A long search's findings are large, and are freed when this returns.
-fn search_and_rank(seed: u64, options: Options) -> List<Code> {
+fn search_and_rank(seed: u64, options: Options) -> List<MapName> {
   findings = search.run(seed, options.candidates, options.check)
   Console.print("screened {options.candidates}: {findings.summary()}")
   looks.rank(findings.chaotic)
@@ -175,12 +175,12 @@ fn main() -> u8 {
         "giftwrap: only made {few.found} of {options.sheet_count()}; try more --candidates",
       )
       winners.Refusal(refusal) =>
-        io.report(2, "giftwrap: --map {refusal.code} {refusal.flaw.complaint}")
+        io.report(2, "giftwrap: --map {refusal.name} {refusal.flaw.complaint}")
       io.Error(reason) => io.report(3, "giftwrap: {reason}")
       press.ReaderLeft(_) => 141  // Any command that's stopped by a closed pipe gives this.
       press.Interrupted(by) => end_by(by.signal)
       search.Disagreement(about) =>
-        io.report(4, "giftwrap: a bug: the two screens disagree about {about.code.letters()}")
+        io.report(4, "giftwrap: a bug: the two screens disagree about {about.name.letters()}")
     }
   }
 

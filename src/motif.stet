@@ -1,6 +1,6 @@
 // Plots a winner's orbit as a square of ink, with no colors chosen yet.
 import masks
-import ./exposure { Exposure }
+import ./exposure { Film }
 import ./winners { Winner }
 
 // `strength` is from 0 for bare paper to 1. `shade` picks a color, and is also from 0 to 1.
@@ -8,7 +8,7 @@ pub data Ink { strength: F64 = 0.0, shade: F64 = 0.0 }
 
 // Busier cells get more ink, and cells that are reached by longer steps get a higher shade. Both
 // are measured against this motif's own cells, since attractors differ widely.
-pub data Motif { film: read Exposure, typical_count: F64, typical_step: F64, spread: F64 }
+pub data Motif { film: read Film, typical_count: F64, typical_step: F64, spread: F64 }
 
 pub const strength_gain = 0.75
 pub const shade_gain = 0.8
@@ -19,11 +19,11 @@ pub const shrinkage = 3
 // The frame was fitted to a sample of the orbit, and the rest may reach a little further.
 const margin = 0.98
 
-pub fn plot(winner: Winner, angle: F64, edit film: Exposure) {
+pub fn plot(winner: Winner, angle: F64, edit film: Film) {
   film.expose(winner.route, winner.frame.turned(angle, scale: margin * F64(film.side - 1) / 2.0))
 }
 
-pub fn Motif.of(film: Exposure) -> Motif {
+pub fn Motif.of(film: Film) -> Motif {
   marked = total_of_marked(film)
   typical_step = marked.steps / marked.cells
   Motif {
@@ -67,7 +67,7 @@ const run_size = 64 * width
 
 data Totals { cells: F64, roots: F64, steps: F64 }
 
-simd fn total_of_marked(film: Exposure) -> Totals {
+simd fn total_of_marked(film: Film) -> Totals {
   var cells = [0.0; width], roots = 0.0, steps = 0.0
   var root_terms = [0.0; run_size], step_terms = [0.0; run_size]
   for run in 0..film.side * film.side by run_size {
@@ -90,7 +90,7 @@ simd fn total_of_marked(film: Exposure) -> Totals {
   Totals { cells: cells.sum(), roots, steps }
 }
 
-simd fn total_deviation(film: Exposure, typical_step: F64) -> F64 {
+simd fn total_deviation(film: Film, typical_step: F64) -> F64 {
   var total = 0.0, deviations = [0.0; run_size]
   for run in 0..film.side * film.side by run_size {
     terms = each_marked_row(film, run, (at, counts, lengths) => {
@@ -110,7 +110,7 @@ type RowStart = Int where 0 <= it <= run_size - width
 
 // Passes on the counts and step lengths of each row of cells in a run, unless it's all bare.
 // Returns how many cells that was, and `f` is told how many came before its own.
-inline fn each_marked_row(film: Exposure, run: Size, f: fn(RowStart, Row, Row)) -> Size {
+inline fn each_marked_row(film: Film, run: Size, f: fn(RowStart, Row, Row)) -> Size {
   var passed: Size = 0
   end = film.side * film.side
   for first in run..min(run + run_size, end) by width {

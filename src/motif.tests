@@ -1,13 +1,13 @@
 import ./plain_pattern
 import ./samples
 
-fn lace(angle: F64) -> Exposure {
-  var film = Exposure.new(100)
-  plot(winners.choose([samples.code(samples.lace)], 1, 50_000)[0], angle, edit film)
+fn lace(angle: F64) -> Film {
+  var film = Film.new(100)
+  plot(winners.choose([samples.name(samples.lace)], 1, 50_000)[0], angle, edit film)
   film
 }
 
-fn inks(film: Exposure) -> List<Ink> {
+fn inks(film: Film) -> List<Ink> {
   motif = Motif.of(film)
   List.filled_by(film.side * film.side, cell => motif.ink(cell % film.side, cell / film.side))
 }
@@ -28,7 +28,7 @@ test "a motif has bare paper, faint and strong ink, and both ends of its shades"
 }
 
 test "cells that are all alike get the middle shade" {
-  var film = Exposure.new(2)
+  var film = Film.new(2)
   film.set_hits(0, exposure.Hits { count: 2.0, travel: 4.0 })
   expect inks(film).map(ink => ink.shade) == [0.5, 0.0, 0.0, 0.0]
 }

@@ -38,7 +38,7 @@ fn of_sheet(sheet: Sheet) -> List<Page> {
 
 // A file of this name gets replaced, so the name has to give all that decides the page's bytes.
 pub fn Page.file_name(self) -> Text {
-  stem = "wrap-{@sheet.seed}-place{@sheet.place}-{@sheet.winner.code.letters()}-{@sheet.paper.name}"
+  stem = "wrap-{@sheet.seed}-place{@sheet.place}-{@sheet.winner.name.letters()}-{@sheet.paper.name}"
   present = @sheet.present else return "{stem}.png"
   "{stem}-{present}-r{@row + 1}c{@column + 1}.png"
 }
@@ -50,7 +50,7 @@ pub proof fn name_decides_page(one: Page, other: Page) {
   require one.sheet.winner.route.points == other.sheet.winner.route.points
   claim if one.file_name() == other.file_name() { identical(one, other) } by {
     names_match(one, other)
-    winners.code_decides_winner(one.sheet.winner, other.sheet.winner)
+    winners.name_decides_winner(one.sheet.winner, other.sheet.winner)
   }
 }
 

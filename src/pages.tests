@@ -5,7 +5,7 @@ import ./samples
 import ./winners { Winner }
 
 fn sheet_for(sides: Str, paper: Paper) -> Sheet {
-  chosen = winners.choose([samples.code(samples.lace)], 1, 9000)
+  chosen = winners.choose([samples.name(samples.lace)], 1, 9000)
   sheets.design(1, chosen, paper, [Present.read(sides) else panic("it's well written")])[0]
 }
 
@@ -71,7 +71,7 @@ fn draw_run(pool: [Winner], edit rng: random.Rng) -> List<Page> {
 }
 
 test "pages of the same name are the same, whichever runs they came from" (draw: u64) {
-  pool = winners.named([samples.lace, "INSLBPKXPQTN", "PGTKKKYKCBPK"].map(samples.code), 9000)
+  pool = winners.named([samples.lace, "INSLBPKXPQTN", "PGTKKKYKCBPK"].map(samples.name), 9000)
   var rng = random.new(draw), folder = Map<Text, Page>()
   for _ in 0..60 {
     for page in draw_run(pool, edit rng) {

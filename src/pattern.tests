@@ -1,11 +1,11 @@
 import random
-import ./exposure { Exposure, Hits }
+import ./exposure { Film, Hits }
 import ./motif { Ink }
 import ./plain_pattern
 import ./samples
 import ./winners
 
-fn expect_plain_tile(film: Exposure, palette: Palette, side: png.Side) {
+fn expect_plain_tile(film: Film, palette: Palette, side: png.Side) {
   made = tile(Motif.of(film), palette, side)
   var rgb = List.filled(side * side * 3, u8(7))
   for y in 0..side { made.draw(y, edit rgb.chunk(y, side * 3)) }
@@ -19,15 +19,15 @@ fn expect_plain_tile(film: Exposure, palette: Palette, side: png.Side) {
 }
 
 test "a real plot makes the plain tile, in every palette" {
-  var film = Exposure.new(motif_side(150))
-  motif.plot(winners.choose([samples.code(samples.lace)], 1, 30_000)[0], 1.0, edit film)
+  var film = Film.new(motif_side(150))
+  motif.plot(winners.choose([samples.name(samples.lace)], 1, 30_000)[0], 1.0, edit film)
   for palette in Palette.all { expect_plain_tile(film, palette, 150) }
 }
 
 // Ink in the corners makes the copies overlap. Counts run from specks to blots, and the steps from
 // all alike, or nearly so, to widely spread.
 test "any hits make the plain tile" (seed: u64, side: u8, gap: u8, inked: u8, palette: Palette) {
-  var rng = random.new(seed), film = Exposure.new(3 + side % 48)
+  var rng = random.new(seed), film = Film.new(3 + side % 48)
   (count_range, step_range) = (40.0 * rng.float().powi(3), [0.0, 1e-6, 1e-3, 1.0][rng.below(4)])
   for cell in 0..film.side * film.side {
     if rng.below(255) >= inked { continue }

@@ -1,13 +1,13 @@
 // The plain way to make a tile, which works out every cell's ink exactly and stamps each copy in
 // turn. The fast way has to give the same bytes.
-import ./exposure { Exposure, Hits, Side }
+import ./exposure { Film, Hits, Side }
 import ./motif { Ink }
 import ./palettes { Color, Palette }
 import ./png
 
 pub data Motif { side: Side, cells: List<Ink> } where cells.size == side * side
 
-pub fn hits_of(film: Exposure) -> List<Hits> {
+pub fn hits_of(film: Film) -> List<Hits> {
   List.filled_by(film.side * film.side, cell => film.hits(cell))
 }
 

@@ -7,7 +7,7 @@ import io
 import sockets
 import tasks
 import unix
-import ./exposure { Exposure }
+import ./exposure { Film }
 import ./pages { Page }
 import ./png { Image }
 import ./rota { Rota }
@@ -40,7 +40,7 @@ const grace = 5s
 pub data Interrupted { signal: unix.SignalKind }
 
 // `films` are used before any new ones are made.
-pub fn print(sheets: [Sheet], folder: Path, core_count: Size, take films: List<Exposure>) {
+pub fn print(sheets: [Sheet], folder: Path, core_count: Size, take films: List<Film>) {
   if sheets.is_empty() { return }
 
   // Other threads print next. This can block, so it's done while a signal still ends the program.
@@ -57,7 +57,7 @@ pub fn print(sheets: [Sheet], folder: Path, core_count: Size, take films: List<E
   if received is some(signal) { fail Interrupted { signal } }
 }
 
-fn run_threads(sheets: [Sheet], folder: Path, core_count: Size, take films: List<Exposure>) {
+fn run_threads(sheets: [Sheet], folder: Path, core_count: Size, take films: List<Film>) {
   renderers = min(core_count, most_threads - most_savers)
   all_pages = pages.of(sheets)
   savers = min(all_pages.size, most_savers)
@@ -73,7 +73,7 @@ fn run_threads(sheets: [Sheet], folder: Path, core_count: Size, take films: List
 }
 
 fn render(all_pages: [Page]) {
-  var film: Exposure? = none
+  var film: Film? = none
   while take job_ready.wait_for_item(() => Jobs.next_job()) is :ok(job) {
     match take job {
       :plot(first, end) => {

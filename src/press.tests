@@ -6,7 +6,7 @@ import ./winners
 
 // Each letter of `kinds` is a plain sheet (s), or a present of two pages (p) or of eight (P).
 fn small_sheets(kinds: Str) -> List<Sheet> {
-  winner = winners.choose([samples.code(samples.lace)], 1, 9000)[0]
+  winner = winners.choose([samples.name(samples.lace)], 1, 9000)[0]
   List.filled_by(kinds.size, i => Sheet {
     seed: u64(i),
     place: i + 1,

@@ -1,4 +1,4 @@
-// Quadratic maps of the plane, and the twelve-letter codes that name them.
+// Quadratic maps of the plane, and their twelve-letter names.
 import random
 
 pub data Point { x: F64, y: F64 }
@@ -21,35 +21,35 @@ inline fn polynomial(a: [F64; 12], first: Int, p: Point) -> F64 {
 
 // A map's name, in the notation of J. C. Sprott's "Strange Attractors". Each coefficient is a
 // letter, from A for -1.2 to Y for 1.2, in steps of 0.1.
-pub data Code { digits: [Digit; 12] }
+pub data MapName { digits: [Digit; 12] }
 pub type Digit = u8 where it < 25
 
 const coefficients: List<F64> = List.filled_by(25, digit => F64(digit - 12) / 10.0)
-const code_count = 25.pow(12)
+const name_count = 25.pow(12)
 
-// A code's digits, read as a number whose lowest digit comes first.
-pub type Number = Int where 0 <= it < code_count
+// A name's digits, read as a number whose lowest digit comes first.
+pub type Number = Int where 0 <= it < name_count
 
-// Every code is equally likely.
-pub inline fn draw_number(edit rng: random.Rng) -> Number { rng.below(code_count) }
+// Every name is equally likely.
+pub inline fn draw_number(edit rng: random.Rng) -> Number { rng.below(name_count) }
 
-pub fn Code.numbered(number: Number) -> Code {
+pub fn MapName.numbered(number: Number) -> MapName {
   var rest = u64(number), digits: [Digit; 12] = [0; 12]
   for i in 0..12 {
     digits[i] = u8(rest % 25)
     rest /= 25
   }
 
-  Code { digits }
+  MapName { digits }
 }
 
-pub fn Code.map(self) -> Quadratic {
+pub fn MapName.map(self) -> Quadratic {
   var a = [0.0; 12]
   for i, digit in @digits { a[i] = coefficients[Int(digit)] }
   Quadratic { a }
 }
 
-pub fn Code.letters(self) -> Text {
+pub fn MapName.letters(self) -> Text {
   claim result.size == 12 and every i, digit in @digits { result[i] == 'A' + digit }
 
   var letters = ""
@@ -57,14 +57,14 @@ pub fn Code.letters(self) -> Text {
   letters
 }
 
-Code is Shown {
+MapName is Shown {
   fn text(self) -> Text { @letters() }
 }
 
-pub Code is FromText {
+pub MapName is FromText {
   misfit = "must be twelve capital letters from A to Y, as in PGTKKKYKCBPK"
 
-  fn read(text: Str) -> Code? {
+  fn read(text: Str) -> MapName? {
     if text.size != 12 { return none }
 
     var digits: [Digit; 12] = [0; 12]
@@ -73,6 +73,6 @@ pub Code is FromText {
       digits[i] = letter - 'A'
     }
 
-    Code { digits }
+    MapName { digits }
   }
 }

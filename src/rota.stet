@@ -1,7 +1,7 @@
 // Decides what the press's renderers do next, and holds their work until it's saved.
 //
 // A sheet's tile is plotted in one job, and each of its pages is encoded in several short ones.
-import ./exposure { Exposure }
+import ./exposure { Film }
 import ./pattern { Tile }
 import ./png { Image, Piece }
 
@@ -23,7 +23,7 @@ pub type Rota {
   page_counts: List<PageCount>,
   pages: Size,
   renderers: Size,
-  films: List<Exposure>,
+  films: List<Film>,
   plots: Size = 0,
   plotted: Size = 0,
   tiled: Size = 0,
@@ -57,7 +57,7 @@ const backlog = 4
 pub fn Rota.new(
   take page_counts: List<PageCount>,
   renderers: Size,
-  take films: List<Exposure>,
+  take films: List<Film>,
 ) -> Rota {
   Rota { pages: page_counts.sum(count => Int(count)), page_counts, renderers, films }
 }
@@ -104,7 +104,7 @@ spec fn Rota.has_begun_every_piece(self) -> Bool {
 
 pub fn Rota.has_begun_every_plot(self) -> Bool { @plotted == @pages }
 
-pub fn Rota.take_film(edit self) -> Exposure? { @films.pop() }
+pub fn Rota.take_film(edit self) -> Film? { @films.pop() }
 
 pub fn Rota.add_tile(edit self, page: Size, take tile: Frozen<Tile>, piece_count: Size) {
   require page < @plotted, @tiled < @plotted, not @drafts.any(other => other.page == page)

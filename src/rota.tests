@@ -2,7 +2,7 @@ import ./motif { Motif }
 
 // Does jobs until the renderer would wait or leave, and names them. Each page has one piece.
 fn Rota.work(edit self) -> Text {
-  tile = Frozen.of(pattern.tile(Motif.of(Exposure.new(3)), :holly, 4))
+  tile = Frozen.of(pattern.tile(Motif.of(Film.new(3)), :holly, 4))
   var done = ""
   loop {
     match @next_job() {

@@ -11,7 +11,7 @@ fn plain_orbit(map: Quadratic, points: Size) -> List<Point> {
 
 test "a route is retraced exactly, wherever its stretches end" {
   points = each(0, 1, stretch_steps, stretch_steps + 1, width * stretch_steps, 10_001)
-  maps = [samples.henon(1.4), samples.code(samples.lace).map()]
+  maps = [samples.henon(1.4), samples.name(samples.lace).map()]
   for i, followed in follow(maps, points) {
     route = followed else panic("the samples stay bounded")
     for count in [0, 1, 700, 5000, 20_000] {
@@ -21,7 +21,7 @@ test "a route is retraced exactly, wherever its stretches end" {
 }
 
 test "a runaway has no route from the step when it leaves, and doesn't disturb the others" {
-  runaway = samples.code(samples.late_runaway).map()
+  runaway = samples.name(samples.late_runaway).map()
   last_inside = plain_orbit(runaway, 20_000).find_where(p => not trial.is_bounded(p)) else 0
   lane = each(0..width)
   var maps = List.filled(width, samples.henon(1.4))

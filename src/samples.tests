@@ -1,14 +1,16 @@
 // Maps whose behavior is known from the literature, or can be worked out by hand.
 import random
-import ./quadratic { Code, Digit, Quadratic }
+import ./quadratic { MapName, Digit, Quadratic }
 
-pub fn code(letters: Str) -> Code {
+pub fn name(letters: Str) -> MapName {
   var digits: [Digit; 12] = [0; 12]
   for i in 0..12 { digits[i] = letters[i] - 'A' }
-  Code { digits }
+  MapName { digits }
 }
 
-pub fn random_code(edit rng: random.Rng) -> Code { Code.numbered(quadratic.draw_number(edit rng)) }
+pub fn random_name(edit rng: random.Rng) -> MapName {
+  MapName.numbered(quadratic.draw_number(edit rng))
+}
 
 // x' = 1 - a x² + y and y' = 0.3 x. It's chaotic when a is 1.4.
 pub fn henon(a: F64) -> Quadratic {

@@ -1,5 +1,5 @@
 import random
-import ./quadratic { Code, Quadratic }
+import ./quadratic { MapName, Quadratic }
 import ./samples
 
 fn pack(maps: [Quadratic]) -> Candidates {
@@ -24,7 +24,7 @@ table Kind      | map: Quadratic {
 
 test "random maps get the plain verdicts, down to each exponent's last bit" {
   var rng = random.new(3)
-  maps = List.filled_by(3001, _ => samples.random_code(edit rng).map())
+  maps = List.filled_by(3001, _ => samples.random_name(edit rng).map())
   screened = side_by_side(pack(maps))
   expect screened == one_at_a_time(pack(maps))
   verdicts = screened.verdicts

@@ -2,7 +2,7 @@
 import parallel
 import random
 import ./lanes { Maps }
-import ./quadratic { Code, Number, Point }
+import ./quadratic { MapName, Number, Point }
 import ./screen { Candidates, Screened, width }
 import ./trial { Verdict }
 
@@ -12,7 +12,7 @@ const batch_size = 2048
 const parts = 64
 
 // `end` is where the orbit was when its trial ended.
-pub data Find { code: Code, exponent: F64, end: Point }
+pub data Find { name: MapName, exponent: F64, end: Point }
 
 // `chaotic` is in the order that the candidates were drawn.
 pub data Findings {
@@ -24,7 +24,7 @@ pub data Findings {
 }
 
 // The two ways of screening gave different verdicts on this map, which would be a bug.
-pub data Disagreement { code: Code }
+pub data Disagreement { name: MapName }
 
 // With `check`, every candidate is also judged by the plain trial.
 pub fn run(seed: u64, candidates: Int, check: Bool) -> Findings {
@@ -38,7 +38,7 @@ pub fn run(seed: u64, candidates: Int, check: Bool) -> Findings {
       numbers = List.filled_by(size, _ => quadratic.draw_number(edit rng))
       screened = screen.side_by_side(candidates_of(numbers))
       if check {
-        compare_with_plain(numbers.map(Code.numbered), screened.verdicts)
+        compare_with_plain(numbers.map(MapName.numbered), screened.verdicts)
       }
 
       findings.add(numbers, screened)
@@ -59,9 +59,9 @@ simd fn candidates_of(numbers: [Number]) -> Candidates {
   Candidates { rows, count: numbers.size }
 }
 
-fn compare_with_plain(codes: [Code], verdicts: [Verdict]) {
-  for i, code in codes {
-    if trial.judge(code.map()) != verdicts[i] { fail Disagreement { code } }
+fn compare_with_plain(names: [MapName], verdicts: [Verdict]) {
+  for i, name in names {
+    if trial.judge(name.map()) != verdicts[i] { fail Disagreement { name } }
   }
 }
 
@@ -74,7 +74,12 @@ fn Findings.add(edit self, numbers: [Number], screened: Screened) {
     cycles += Int(verdict is :cycle)
     orderly += Int(verdict is :orderly)
     if verdict is :chaotic(exponent) {
-      @chaotic.push(Find { code: Code.numbered(numbers[i]), exponent, end: screened.ends[found] })
+      @chaotic.push(Find {
+        name: MapName.numbered(numbers[i]),
+        exponent,
+        end: screened.ends[found],
+      })
+
       found += 1
     }
   }

@@ -11,7 +11,7 @@ test "a longer search begins with a shorter one's finds, and doesn't repeat them
   (short, long) = (run(5, 3000, check: false).chaotic, run(5, 7000, check: false).chaotic)
   expect 0 < short.size < long.size
   expect long[..short.size] == short
-  expect Set.of(long.map(find => find.code.letters())).size == long.size
+  expect Set.of(long.map(find => find.name.letters())).size == long.size
 }
 
 test "neighboring seeds share no finds" {
@@ -20,34 +20,34 @@ test "neighboring seeds share no finds" {
 }
 
 test "the check notices a wrong verdict" {
-  code = samples.code("MMMMMMMMMMMM")
-  compare_with_plain([code], [:point])
-  expect compare_with_plain([code], [:cycle]) fails Disagreement { .. }
+  name = samples.name("MMMMMMMMMMMM")
+  compare_with_plain([name], [:point])
+  expect compare_with_plain([name], [:cycle]) fails Disagreement { .. }
 }
 
-test "maps that are made in lanes have their codes' coefficients" (drawn: [Number]) {
+test "maps that are made in lanes have their names' coefficients" (drawn: [Number]) {
   extremes: List<Number> = [0, 24, 25, 25.pow(6) - 1, 25.pow(6), 25.pow(12) - 25, 25.pow(12) - 1]
   numbers = extremes + drawn
   rows = candidates_of(numbers).rows
   for i, number in numbers {
-    expect rows[i / width].get(i % width) == Code.numbered(number).map()
+    expect rows[i / width].get(i % width) == MapName.numbered(number).map()
   }
 }
 
 // The proof of the screen begins at maps in lanes and ends at their verdicts. This covers the rest.
-test "a search finds what judging each drawn code alone would" (seed: u64) {
+test "a search finds what judging each drawn map alone would" (seed: u64) {
   var plain = Findings {}
   for batch, size in [batch_size, 300] {
     var rng = random.stream(seed, batch)
     for _ in 0..size {
-      code = samples.random_code(edit rng)
-      match trial.judge(code.map()) {
+      name = samples.random_name(edit rng)
+      match trial.judge(name.map()) {
         :flew_apart => plain.flew_apart += 1
         :point => plain.points += 1
         :cycle => plain.cycles += 1
         :orderly => plain.orderly += 1
         :chaotic(exponent) =>
-          plain.chaotic.push(Find { code, exponent, end: trial.end_of(code.map()) })
+          plain.chaotic.push(Find { name, exponent, end: trial.end_of(name.map()) })
       }
     }
   }
@@ -64,7 +64,7 @@ test "every digit is made right in lanes, in every position, between extreme dig
         numbers = List.filled_by(25, digit => Number(above + digit * unit + below))
         rows = candidates_of(numbers).rows
         for i, number in numbers {
-          expect rows[i / width].get(i % width) == Code.numbered(number).map()
+          expect rows[i / width].get(i % width) == MapName.numbered(number).map()
         }
       }
     }

@@ -1,7 +1,7 @@
 // Turns winners into printable sheets.
 import math { tau }
 import random
-import ./exposure { Exposure }
+import ./exposure { Film }
 import ./motif { Motif }
 import ./palettes { Palette }
 import ./papers { Grid, Paper, dots_per_inch }
@@ -95,22 +95,22 @@ pub fn Sheet.grid(self) -> Grid {
 }
 
 pub fn Sheet.caption(self) -> Text {
-  "map {@winner.code.letters()}, exponent {@winner.exponent.to_fixed(3)}, {@palette.name}"
+  "map {@winner.name.letters()}, exponent {@winner.exponent.to_fixed(3)}, {@palette.name}"
 }
 
 // One film can be used for any number of sheets, whatever their tiles' sizes.
-pub fn blank_film(tile_side: png.Side = full_tile_side) -> Exposure {
+pub fn blank_film(tile_side: png.Side = full_tile_side) -> Film {
   claim result.side == pattern.motif_side(tile_side)
 
-  var film = Exposure.new(pattern.motif_side(tile_side))
+  var film = Film.new(pattern.motif_side(tile_side))
   film.touch_memory()
   film
 }
 
 // A film of another size would make the motif too large or too small for the tile.
-spec fn Sheet.fits(self, film: Exposure) -> Bool { film.side == pattern.motif_side(@tile_side) }
+spec fn Sheet.fits(self, film: Film) -> Bool { film.side == pattern.motif_side(@tile_side) }
 
-pub fn Sheet.tile(self, edit film: Exposure) -> Tile {
+pub fn Sheet.tile(self, edit film: Film) -> Tile {
   claim result.side == @tile_side and @fits(film)
 
   film.resize(pattern.motif_side(@tile_side))

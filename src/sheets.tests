@@ -1,7 +1,7 @@
 import ./samples
 
 fn lace_winners(count: Size) -> List<Winner> {
-  List.filled(count, winners.choose([samples.code(samples.lace)], 1, 9000)[0])
+  List.filled(count, winners.choose([samples.name(samples.lace)], 1, 9000)[0])
 }
 
 test "every palette is used before any is used again" (seed: u64) {

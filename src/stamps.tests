@@ -1,6 +1,6 @@
 // Measures the estimates' real errors, and compares them with their margins.
 import random
-import ./exposure { Exposure, Hits }
+import ./exposure { Film, Hits }
 import ./samples
 import ./winners
 
@@ -45,7 +45,7 @@ fn largest_error(inks: [(Estimate, Ink)], brush: Brush, palette: Palette) -> F64
   largest
 }
 
-fn expect_safe_margins(film: Exposure, palette: Palette) {
+fn expect_safe_margins(film: Film, palette: Palette) {
   motif = Motif.of(film)
   brush = Brush.new(motif, palette)
   (large, small) = (large_inks(motif, brush), small_inks(motif, brush))
@@ -61,15 +61,15 @@ fn expect_safe_margins(film: Exposure, palette: Palette) {
 }
 
 test "a real plot's errors are within their slacks and half of their margins, in every palette" {
-  var film = Exposure.new(90)
-  code = samples.code(each(samples.lace, samples.solid))
-  motif.plot(winners.choose([code], 1, 30_000)[0], 1.0, edit film)
+  var film = Film.new(90)
+  name = samples.name(each(samples.lace, samples.solid))
+  motif.plot(winners.choose([name], 1, 30_000)[0], 1.0, edit film)
   for palette in Palette.all { expect_safe_margins(film, palette) }
 }
 
 // Counts run from specks to blots, and the steps from all alike, or nearly so, to widely spread.
-fn random_film(seed: u64, count_range: F64, step_range: F64) -> Exposure {
-  var rng = random.new(seed), film = Exposure.new(48)
+fn random_film(seed: u64, count_range: F64, step_range: F64) -> Film {
+  var rng = random.new(seed), film = Film.new(48)
   (density, step) = (0.1 + 0.9 * rng.float(), (10.0 * rng.float()).exp2())
   for cell in 0..film.side * film.side {
     if rng.float() > density { continue }
@@ -94,7 +94,7 @@ test "any hits' errors are within their slacks and half of their margins" (
 
 test "an estimate is in doubt just when some channel is within its margin of a boundary" {
   (channel, margin) = (each(0..3), each(F32(0.0005), F32(0.005)))
-  var brush = Brush.new(Motif.of(Exposure.new(1)), :holly)
+  var brush = Brush.new(Motif.of(Film.new(1)), :holly)
   brush.channels = [Channel.of(100.0, 100.0, 100.0, 100.0); 3]
   brush.channels[channel] = Channel.of(100.0, 101.0, 101.0, 101.0)
 

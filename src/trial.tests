@@ -1,5 +1,5 @@
 import random
-import ./quadratic { Code }
+import ./quadratic { MapName }
 import ./samples
 
 expect (settling_legs.sum() * leg_steps, measured_steps) == (1024, 3072)
@@ -48,7 +48,7 @@ fn exponent_by_derivative(map: Quadratic) -> F64 {
 test "the companion agrees with calculus on random maps" {
   var rng = random.new(7), chaotic = 0
   for _ in 0..5000 {
-    map = samples.random_code(edit rng).map()
+    map = samples.random_name(edit rng).map()
     match judge(map) {
       :chaotic(exponent) => {
         chaotic += 1

@@ -1,9 +1,9 @@
 import ./samples { lace, late_loop, late_runaway, solid }
 import ./search
 
-fn chosen(ranked: [Str], count: Int, points: Size, names: [Str] = []) -> List<Text> {
-  favorites = named(names.map(samples.code), points)
-  choose(ranked.map(samples.code), count, points, favorites).map(winner => winner.code.letters())
+fn chosen(ranked: [Str], count: Int, points: Size, favorites: [Str] = []) -> List<Text> {
+  first = named(favorites.map(samples.name), points)
+  choose(ranked.map(samples.name), count, points, first).map(winner => winner.name.letters())
 }
 
 test "the best are chosen in order, and none twice" {
@@ -20,17 +20,17 @@ test "a map that flies apart or loops after its trial gives way to the next" {
 
 test "each winner has its own map's route, even after a whole round of maps has failed" {
   ranked = List.filled(2 * routes.width + 1, late_runaway) + [lace, late_runaway, solid]
-  won = choose(ranked.map(samples.code), 2, 20_000)
-  expect won.map(winner => winner.code.letters()) == [lace, solid]
-  expect won.all(winner => winner.route.map == winner.code.map() and winner.route.points == 20_000)
+  won = choose(ranked.map(samples.name), 2, 20_000)
+  expect won.map(winner => winner.name.letters()) == [lace, solid]
+  expect won.all(winner => winner.route.map == winner.name.map() and winner.route.points == 20_000)
 }
 
 test "favorites come first in their own order, and don't win again" {
-  expect chosen([lace], 2, 9000, names: [solid]) == [solid, lace]
-  expect chosen([lace], 1, 9000, names: [solid]) == [solid]
-  expect chosen([lace, solid], 2, 9000, names: [lace]) == [lace, solid]
-  expect chosen([lace, solid], 5, 9000, names: [solid, lace]) == [solid, lace]
-  expect chosen([], 5, 9000, names: [solid]) == [solid]
+  expect chosen([lace], 2, 9000, favorites: [solid]) == [solid, lace]
+  expect chosen([lace], 1, 9000, favorites: [solid]) == [solid]
+  expect chosen([lace, solid], 2, 9000, favorites: [lace]) == [lace, solid]
+  expect chosen([lace, solid], 5, 9000, favorites: [solid, lace]) == [solid, lace]
+  expect chosen([], 5, 9000, favorites: [solid]) == [solid]
 }
 
 test "favorites are the very winners that a search makes of them" (seed: u64) {
@@ -38,18 +38,18 @@ test "favorites are the very winners that a search makes of them" (seed: u64) {
   won = choose(ranked, 20, 9000)
 
   // So many favorites take up whole rounds of the search's rehearsals.
-  codes = won.first_items(18).map(winner => winner.code)
-  expect choose(ranked, 20, 9000, named(codes, 9000)) == won
-  expect named(codes.reversed(), 9000) == won.first_items(18).reversed()
+  names = won.first_items(18).map(winner => winner.name)
+  expect choose(ranked, 20, 9000, named(names, 9000)) == won
+  expect named(names.reversed(), 9000) == won.first_items(18).reversed()
 }
 
 fn refusal_of(names: [Str], points: Size) -> Refusal? {
-  _ = named(names.map(samples.code), points) catch refusal { return refusal }
+  _ = named(names.map(samples.name), points) catch refusal { return refusal }
   none
 }
 
 test "a map that can't be used is refused by its name, wherever it stands" {
-  (name, flaw) = each(
+  (letters, flaw) = each(
     ("YYYYYYYYYYYY", Flaw.not_chaotic),
     ("MMMMMMMMMMMM", Flaw.not_chaotic),
     ("WMAMMMMMMMMM", Flaw.not_chaotic),
@@ -58,15 +58,15 @@ test "a map that can't be used is refused by its name, wherever it stands" {
     (lace, Flaw.repeated),
   )
   var names: List<Str> = [lace, solid]
-  names.insert(each(0..3), name)
-  expect refusal_of(names, 100_000) == Refusal { code: samples.code(name), flaw }
+  names.insert(each(0..3), letters)
+  expect refusal_of(names, 100_000) == Refusal { name: samples.name(letters), flaw }
 }
 
-test "any code at all is either refused or made a winner" (code: Code) {
-  won = named([code], 9000) catch refusal {
-    expect refusal.code == code
+test "any map at all is either refused or made a winner" (name: MapName) {
+  won = named([name], 9000) catch refusal {
+    expect refusal.name == name
     return
   }
 
-  expect won.map(winner => winner.code) == [code]
+  expect won.map(winner => winner.name) == [name]
 }
