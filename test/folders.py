@@ -3,16 +3,17 @@
 # name leads, and nowhere else.
 import itertools
 import os
-import subprocess
 import tempfile
+
+from runs import finish, start
 
 SHEET = "wrap-1-place1-TUFXIHACDNMM-a4.png"
 FOLDERS = ["home/plain", "disk/paper", "elsewhere"]
 LINKS = {"home/near": "plain", "home/far": "../disk", "home/chain": "far/paper"}
 
 
-def check(start, out):
-    """Runs in the folder `start` of a new tree. In `out`, {top} stands for that tree's path."""
+def check_saved_in(cwd, out):
+    """Runs in the folder `cwd` of a new tree. In `out`, {top} stands for that tree's path."""
     with tempfile.TemporaryDirectory(dir=os.getcwd()) as top:
         for folder in FOLDERS:
             os.makedirs(f"{top}/{folder}")
@@ -20,21 +21,18 @@ def check(start, out):
             os.symlink(target, f"{top}/{link}")
 
         out = out.format(top=top)
-        command = [os.environ["PROGRAM"], "--seed", "1", "--candidates", "500", "-n", "1"]
-        done = subprocess.run(command + (["--out", out] if out else []),
-                              cwd=f"{top}/{start}", capture_output=True, text=True)
-        assert (done.returncode, done.stderr) == (0, ""), (start, done)
+        finish(start("--seed 1 --candidates 500 -n 1", out, cwd=f"{top}/{cwd}"))
 
         files = [f"{folder}/{name}" for folder, _, names in os.walk(top) for name in names]
-        assert files == [os.path.realpath(os.path.join(top, start, out, SHEET))], (done, files)
+        assert files == [os.path.realpath(os.path.join(top, cwd, out, SHEET))], (cwd, out, files)
 
 
-for start, path, ending in itertools.product(
+for cwd, path, ending in itertools.product(
     ["home", "elsewhere", "."], ["home", "home/plain", *LINKS], ["", "/", "/new/newer"]
 ):
-    check(start, "{top}/" + path + ending)
-    check(start, os.path.relpath(path, start) + ending)
+    check_saved_in(cwd, "{top}/" + path + ending)
+    check_saved_in(cwd, os.path.relpath(path, cwd) + ending)
 
 # With no --out, it's the working folder, however that was reached.
-for start in ["home", *LINKS]:
-    check(start, "")
+for cwd in ["home", *LINKS]:
+    check_saved_in(cwd, "")

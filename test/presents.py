@@ -2,7 +2,7 @@
 # Wraps presents with the built program at full size, and joins their pages.
 import hashlib
 
-from runs import SEARCHES, check_refused, check_sheet, pin, wrap
+from runs import SEARCHES, check_refused, check_sheet, run
 
 STRIP = 180
 
@@ -29,10 +29,10 @@ def check_joins(pages, paper, across, repeat):
         above.append(rows[-STRIP:])
 
 
-def check(search, paper, presents, expected, exit_code=0):
+def check_presents(search, paper, presents, expected, exit_code=0):
     """`expected` has a row for each present that gets a map. Returns each one's pages."""
-    arguments = " ".join([search, "--paper", paper] + [f"--box {each}" for each in presents.split()])
-    printed, files = wrap(arguments, exit_code=exit_code)
+    arguments = f"{search} --paper {paper}" + "".join(f" --box {each}" for each in presents.split())
+    printed, files = run(arguments, exit_code=exit_code)
     report, wrapped = SEARCHES[search], []
     for place, (sides, cut, across, down, repeat, name, looks) in enumerate(expected, 1):
         report += (f"box {sides}: cut {cut} mm, pages {across} across by {down} down, "
@@ -51,46 +51,46 @@ def check(search, paper, presents, expected, exit_code=0):
     return wrapped
 
 
-[large] = check("--seed 1", "a4", "330x200x120", [
+[large] = check_presents("--seed 1", "a4", "330x200x120", [
     ("330x200x120", "670 x 480", 4, 2, 4, "TWHMLFEVQYCM", "0.063, sherbet"),
 ])
-check("--seed 1", "a4", "198x129x20 330x200x120", [
+check_presents("--seed 1", "a4", "198x129x20 330x200x120", [
     ("198x129x20", "328 x 248", 2, 1, 4, "TWHMLFEVQYCM", "0.063, sherbet"),
     ("330x200x120", "670 x 480", 4, 2, 4, "INSLBPKXPQTN", "0.102, peony"),
 ])
-small = check("--seed 1", "a4", "35x49x49 50x50x50 99x20x150 20x150x100 50x50x50", [
+small = check_presents("--seed 1", "a4", "35x49x49 50x50x50 99x20x150 20x150x100 50x50x50", [
     ("49x49x35", "198 x 114", 1, 1, 1, "TWHMLFEVQYCM", "0.063, sherbet"),
     ("50x50x50", "230 x 130", 1, 1, 2, "INSLBPKXPQTN", "0.102, peony"),
     ("150x99x20", "268 x 200", 1, 1, 2, "PEJNXDKDMTWD", "0.140, aurora"),
     ("150x100x20", "270 x 200", 1, 1, 4, "BOTOTOBRPUPS", "0.045, holly"),
     ("50x50x50", "230 x 130", 1, 1, 2, "RLQPVEWIYKBP", "0.107, porcelain"),
 ])
-check("--seed 7", "a4", "159x110x20 160x110x20 150x120x25", [
+check_presents("--seed 7", "a4", "159x110x20 160x110x20 150x120x25", [
     ("159x110x20", "290 x 209", 1, 1, 4, "PGTKKKYKCBPK", "0.244, porcelain"),
     ("160x110x20", "290 x 210", 2, 1, 4, "BMLRKUCQFQJX", "0.188, midnight"),
     ("150x120x25", "320 x 205", 1, 2, 4, "PHODLTFPTRRP", "0.067, sherbet"),
 ])
-check("--seed 7", "a3", "120x330x200 198x129x20", [
+check_presents("--seed 7", "a3", "120x330x200 198x129x20", [
     ("330x200x120", "670 x 480", 2, 2, 4, "PGTKKKYKCBPK", "0.244, porcelain"),
     ("198x129x20", "328 x 248", 1, 1, 4, "BMLRKUCQFQJX", "0.188, midnight"),
 ])
-check("--seed 1 --candidates 400", "a4", "198x129x20 50x50x50", [
+check_presents("--seed 1 --candidates 400", "a4", "198x129x20 50x50x50", [
     ("198x129x20", "328 x 248", 2, 1, 4, "EEPHMOTLCTEE", "0.416, sherbet"),
 ], exit_code=1)
 
 # Pages join at the smaller repeats too, in both directions.
-check("--seed 1", "letter", "300x49x49 400x99x99", [
+check_presents("--seed 1", "letter", "300x49x49 400x99x99", [
     ("300x49x49", "226 x 379", 2, 1, 1, "TWHMLFEVQYCM", "0.063, sherbet"),
     ("400x99x99", "426 x 529", 3, 2, 2, "INSLBPKXPQTN", "0.102, peony"),
 ])
 
 # At 4 inches, a first page is the sheet whose place its present takes.
-sheets = wrap("--seed 1 -n 4")[1]
+sheets = run("--seed 1 -n 4")[1]
 assert (large[0], small[3][0]) == (sheets[0], sheets[3])
 
 # A present's pages don't depend on the others' sizes, even if one core prints them all on one film.
-others = wrap("--seed 1 --box 198x129x20 --box 50x50x50 --box 9x9x9 --box 20x150x100",
-              preexec_fn=pin)
+others = run("--seed 1 --box 198x129x20 --box 50x50x50 --box 9x9x9 --box 20x150x100",
+             one_core=True)
 assert [others[1][2], others[1][4]] == small[1] + small[3]
 
 
@@ -116,7 +116,7 @@ digest = hashlib.sha256(b"".join(large + sum(small, []))).hexdigest()
 assert digest == "5b5e01e246b51b953011c23c1275d1fa019c193a1928e925084898c2ca75b1fb", digest
 
 # The largest grid gets all its pages, and so does a present after it.
-printed, files = wrap("--seed 1 --box 2000x500x230 --box 1x1x1")
+printed, files = run("--seed 1 --box 2000x500x230 --box 1x1x1")
 assert "pages 8 across by 8 down" in printed and len(set(files)) == 65, printed
 
 for arguments in ["--box 100x100x100 --box 200x0x50", "--sheets 6 --box 100x100x100",

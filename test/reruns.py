@@ -1,12 +1,12 @@
 #!/usr/bin/env python3
 # Runs the built program again and again in one folder. No run may change an earlier one's files.
 import hashlib
-import os
 import random
 import shutil
 import signal
-import subprocess
 from pathlib import Path
+
+from runs import finish, start
 
 
 def digests(folder):
@@ -14,37 +14,26 @@ def digests(folder):
             for path in Path(folder).glob("*")}
 
 
-def start(folder, arguments):
-    return subprocess.Popen([os.environ["PROGRAM"], "--out", folder, *arguments.split()],
-                            stdout=subprocess.PIPE, text=True,
-                            preexec_fn=lambda: signal.signal(signal.SIGINT, signal.SIG_DFL))
-
-
-# These are the ways for a run to end. One that's stopped may have finished just before.
-def finish(run):
-    run.communicate()
-    assert run.returncode == 0, run
-
-
-def close_pipe(run):
+# These are the ways to stop a run, which may have finished just before.
+def close_pipe(process):
     for _ in range(4):
-        run.stdout.readline()
-    run.stdout.close()
-    assert run.wait() in (141, 0), run
+        process.stdout.readline()
+    process.stdout.close()
+    assert process.wait() in (141, 0), process
 
 
-def interrupt(run):
+def interrupt(process):
     for _ in range(4):
-        run.stdout.readline()
-    run.send_signal(signal.SIGINT)
-    run.communicate()
-    assert run.returncode in (-signal.SIGINT, 0), run
+        process.stdout.readline()
+    process.send_signal(signal.SIGINT)
+    process.communicate()
+    assert process.returncode in (-signal.SIGINT, 0), process
 
 
 def rerun(folder, arguments, end=finish):
     """Returns how many files the folder then holds."""
     before = digests(folder)
-    end(start(folder, arguments))
+    end(start(arguments, folder))
     after = digests(folder)
     changed = sorted(name for name in before if after.get(name) != before[name])
     assert not changed, f"`{arguments}` changed {changed}"
@@ -66,7 +55,7 @@ assert rerun("sheets", "--seed 1 --candidates 200000") == 15
 Path("sheets/wrap-1-TWHMLFEVQYCM-a4.png").write_bytes(b"an older sheet")
 whole = digests("sheets")
 Path("sheets/wrap-1-place1-TWHMLFEVQYCM-a4.png").write_bytes(b"a damaged sheet")
-finish(start("sheets", "--seed 1"))
+finish(start("--seed 1", "sheets"))
 assert digests("sheets") == whole
 
 
@@ -87,7 +76,7 @@ def draw_run(rng):
 rng, known, repeats = random.Random(1), {}, 0
 drawn = [draw_run(rng) for _ in range(48)]
 for arguments in drawn:
-    finish(start("alone", arguments))
+    finish(start(arguments, "alone"))
     for name, digest in digests("alone").items():
         repeats += name in known
         assert known.setdefault(name, digest) == digest, f"`{arguments}` has another {name}"
@@ -97,8 +86,8 @@ assert repeats >= 20, "too few names came up again to show much"
 # So runs can share a folder, even at the same time, and even if some of them are stopped.
 saved = {}
 for first in range(0, 24, 4):
-    runs = [start("shared", arguments) for arguments in drawn[first:first + 4]]
-    for run, end in zip(runs, [close_pipe, interrupt, finish, finish]):
-        end(run)
+    processes = [start(arguments, "shared") for arguments in drawn[first:first + 4]]
+    for process, end in zip(processes, [close_pipe, interrupt, finish, finish]):
+        end(process)
     before, saved = saved, digests("shared")
     assert before.items() <= saved.items() <= known.items(), drawn[first:first + 4]

@@ -2,12 +2,14 @@
 import os
 import re
 import shutil
+import signal
 import struct
 import subprocess
 import zlib
 from collections import Counter
 from pathlib import Path
 
+SIGNALS = (signal.SIGINT, signal.SIGTERM, signal.SIGHUP)
 PAPER_MM = {"a4": (210, 297), "a3": (297, 420), "a2": (420, 594),
             "letter": (215.9, 279.4), "tabloid": (279.4, 431.8)}
 SEARCHES = {
@@ -25,30 +27,56 @@ SEARCHES = {
 }
 
 
-def run(folder, *arguments, exit_code=0, error_has="", **options):
-    """Returns what the program printed, and the files that it saved."""
-    done = subprocess.run([os.environ["PROGRAM"], "--out", folder, *arguments],
-                          capture_output=True, text=True, **options)
-    assert done.returncode == exit_code and error_has in done.stderr, done
-    files = {path.name: path.read_bytes() for path in Path(folder).iterdir()}
-    assert sorted(re.findall(r"^(\S+\.png): ", done.stdout, re.M)) == sorted(files), done
-    return done.stdout, files
+def start(arguments, out="paper", one_core=False, cwd=None, stdout=subprocess.PIPE):
+    """Starts the program, and doesn't wait for it. If `out` is empty, it gets no --out."""
+    def prepare():
+        for each in SIGNALS:  # Whatever started this script may have had them ignored.
+            signal.signal(each, signal.SIG_DFL)
+        if one_core and hasattr(os, "sched_setaffinity"):
+            os.sched_setaffinity(0, {min(os.sched_getaffinity(0))})
+
+    command = [os.environ["PROGRAM"], *(["--out", out] if out else []), *arguments.split()]
+    return subprocess.Popen(command, cwd=cwd, stdout=stdout, stderr=subprocess.PIPE, text=True,
+                            preexec_fn=prepare)
 
 
-def wrap(arguments, **options):
-    """Returns the report, and the files in its order."""
-    printed, files = run("paper", *arguments.split(), **options)
-    shutil.rmtree("paper")
-    return printed, [files[name] for name in re.findall(r"^(\S+\.png): ", printed, re.M)]
+def finish(process, exit_code=0, error_has=""):
+    """Waits for the program to end, and returns its report. A success has no message."""
+    report, errors = process.communicate()
+    ending = (process, report, errors)
+    assert process.returncode == exit_code and error_has in errors, ending
+    assert exit_code != 0 or errors == "", ending
+    return report
+
+
+def run(arguments, exit_code=0, error_has="", out="paper", one_core=False):
+    """Returns the report, and the bytes of its files in its order. It may save no others."""
+    report = finish(start(arguments, out, one_core), exit_code, error_has)
+    names = file_names_in(report)
+    assert sorted(names) == sorted(os.listdir(out)), (report, os.listdir(out))
+    files = [Path(out, name).read_bytes() for name in names]
+    shutil.rmtree(out)
+    return report, files
+
+
+def file_names_in(report):
+    return re.findall(r"^(\S+\.png): ", report, re.M)
+
+
+def maps_in(report):
+    """Gives each file's map, in the report's order."""
+    return re.findall(r"map (\w{12}),", report)
 
 
 def check_refused(arguments, option):
     """A refusal names its option, and comes before any report, file or folder."""
     before = os.listdir()
-    command = [os.environ["PROGRAM"], "--seed", "1", "--out", "paper", *arguments.split()]
-    done = subprocess.run(command, capture_output=True, text=True)
-    assert (done.returncode, done.stdout, os.listdir()) == (2, "", before), done
-    assert option in done.stderr, done
+    report = finish(start(f"--seed 1 {arguments}"), 2, option)
+    assert (report, os.listdir()) == ("", before), (arguments, report)
+
+
+def is_whole_png(path):
+    return path.read_bytes().endswith(b"IEND\xaeB`\x82")
 
 
 def check_sheet(file, paper, most_bare=0.95):
@@ -73,10 +101,3 @@ def check_sheet(file, paper, most_bare=0.95):
     bare = Counter(pixels).most_common(1)[0][1] / len(pixels)
     assert 0.2 < bare < most_bare, f"{bare:.0%} of the sheet is one color"
     return [lines[at + 1:at + stride] for at in range(0, len(lines), stride)]
-
-
-def use_one_core():
-    os.sched_setaffinity(0, {min(os.sched_getaffinity(0))})
-
-
-pin = use_one_core if hasattr(os, "sched_setaffinity") else None

@@ -1,23 +1,21 @@
 #!/usr/bin/env python3
 # Runs the built program at full size, and reads its sheets with Python's own zlib.
 import hashlib
-import os
-import re
-import subprocess
 
-from runs import PAPER_MM, SEARCHES, check_sheet, pin, run
+from runs import PAPER_MM, SEARCHES, check_sheet, maps_in, run
 
 
-def digest_of(files):
-    """Takes them in the order of their maps' names."""
-    names = sorted(files, key=lambda name: name.split("-")[3])
-    return hashlib.sha256(b"".join(files[name] for name in names)).hexdigest()
+def digest_of(report, files):
+    """Takes the files in the order of their maps' names. That's how file names sorted before they
+    gave places, when the digests below were made, and another order would change them."""
+    by_map = sorted(zip(maps_in(report), files))
+    return hashlib.sha256(b"".join(file for _, file in by_map)).hexdigest()
 
 
 # A plain run makes six different sheets.
-printed, sheets = run("first", "--seed", "1")
-assert len(set(re.findall(r"map (\w{12}),", printed))) == len(sheets) == 6
-for sheet in sheets.values():
+printed, sheets = run("--seed 1")
+assert len(set(maps_in(printed))) == len(sheets) == 6
+for sheet in sheets:
     check_sheet(sheet, "a4")
 
 # Each file's name gives its place in the report.
@@ -29,7 +27,7 @@ assert printed.splitlines() == SEARCHES["--seed 1"].splitlines() + [
     "wrap-1-place5-RLQPVEWIYKBP-a4.png: map RLQPVEWIYKBP, exponent 0.107, porcelain",
     "wrap-1-place6-KRPMTWBYKEQS-a4.png: map KRPMTWBYKEQS, exponent 0.120, lagoon",
 ], printed
-longer = run("longer", "--seed", "1", "--candidates", "200000")[0]
+longer = run("--seed 1 --candidates 200000")[0]
 assert longer.splitlines() == SEARCHES["--seed 1 --candidates 200000"].splitlines() + [
     "wrap-1-place1-TWHMLFEVQYCM-a4.png: map TWHMLFEVQYCM, exponent 0.063, sherbet",
     "wrap-1-place2-INSLBPKXPQTN-a4.png: map INSLBPKXPQTN, exponent 0.102, peony",
@@ -38,7 +36,7 @@ assert longer.splitlines() == SEARCHES["--seed 1 --candidates 200000"].splitline
     "wrap-1-place5-IMUDKTIYUBNL-a4.png: map IMUDKTIYUBNL, exponent 0.138, porcelain",
     "wrap-1-place6-SUONPAIGJQFG-a4.png: map SUONPAIGJQFG, exponent 0.155, lagoon",
 ], longer
-eleven = run("eleven", "--seed", "7", "--sheets", "11", "--paper", "letter")[0]
+eleven = run("--seed 7 --sheets 11 --paper letter")[0]
 assert eleven.splitlines() == SEARCHES["--seed 7"].splitlines() + [
     "wrap-7-place1-PGTKKKYKCBPK-letter.png: map PGTKKKYKCBPK, exponent 0.244, porcelain",
     "wrap-7-place2-BMLRKUCQFQJX-letter.png: map BMLRKUCQFQJX, exponent 0.188, midnight",
@@ -54,48 +52,39 @@ assert eleven.splitlines() == SEARCHES["--seed 7"].splitlines() + [
 ], eleven
 
 # The same seed gives the same bytes, on any number of cores.
-assert run("again", "--seed", "1", preexec_fn=pin) == (printed, sheets)
+assert run("--seed 1", one_core=True) == (printed, sheets)
 
 # They're also the same on any processor, and as in earlier versions. If this digest has to change,
 # everyone's saved seeds change too.
-digest = digest_of(sheets)
+digest = digest_of(printed, sheets)
 assert digest == "8ad681c12869dd646e06b5f7b43655ff0d93fa2c004d6ea3297f725a8e91c14a", digest
 
 # This digest is from the program as it was before it was tuned. The run uses every palette, and has
 # enough pixels to show a color whose estimate was wrongly trusted.
-many = run("many", "--seed", "11", "--candidates", "300000", "-n", "10", "--paper", "a3")[1]
-digest = digest_of(many)
+digest = digest_of(*run("--seed 11 --candidates 300000 -n 10 --paper a3"))
 assert digest == "d20439f8522e4ac42074e6f34c05cf92fc5d861ccdc1ae544a6d01a5bdfe8b74", digest
 
 # Asking for more sheets keeps those, and another seed shares no map with them.
-assert run("more", "--seed", "1", "-n", "8")[1].items() > sheets.items()
-assert not any(code in printed for code in re.findall(r"map (\w{12}),", run("other", "-s", "2")[0]))
+report, files = run("--seed 1 -n 8")
+assert report.startswith(printed) and len(files) == 8 and files[:6] == sheets, report
+assert not any(name in printed for name in maps_in(run("-s 2")[0]))
 
 # A run with no seed prints the one that repeats it.
-unseeded = run("unseeded", "-n", "1")
-assert run("reseeded", "-n", "1", "--seed", unseeded[0].split()[1]) == unseeded
+unseeded = run("-n 1")
+assert run(f"-n 1 --seed {unseeded[0].split()[1]}") == unseeded
 
 # Other paper keeps the same maps and colors: each sheet is a corner of the largest one, and has the
 # same caption.
 largest = {}
 for paper in sorted(PAPER_MM, key=PAPER_MM.get, reverse=True):
-    report, files = run(paper, "--seed", "3", "-n", "2", "--paper", paper)
-    captions = re.findall(r"^(\S+\.png): (.*)", report, re.M)
-    assert len(captions) == 2
-    for place, (name, caption) in enumerate(captions, 1):
-        rows = check_sheet(files[name], paper)
+    report, files = run(f"--seed 3 -n 2 --paper {paper}")
+    captions = [line.split(": ")[1] for line in report.splitlines()[2:]]
+    assert len(captions) == len(files) == 2
+    for place, (file, caption) in enumerate(zip(files, captions), 1):
+        rows = check_sheet(file, paper)
         whole_caption, whole = largest.setdefault(place, (caption, rows))
         assert caption == whole_caption, (paper, caption, whole_caption)
         assert rows == [row[:len(rows[0])] for row in whole[:len(rows)]], (paper, place)
 
 # A search that comes up short saves what it has.
-assert len(run("short", "--seed", "1", "--candidates", "1000", "-n", "50", exit_code=1)[1]) == 10
-
-# If the reader of the report goes away, the run stops quietly, and leaves no unfinished file.
-with subprocess.Popen([os.environ["PROGRAM"], "--out", "cut", "--seed", "1", "-n", "100"],
-                      stdout=subprocess.PIPE, stderr=subprocess.PIPE) as cut:
-    for _ in range(3):
-        cut.stdout.readline()
-    cut.stdout.close()
-    assert (cut.stderr.read(), cut.wait()) == (b"", 141)
-assert all(name.startswith("wrap-1-") for name in os.listdir("cut")), os.listdir("cut")
+assert len(run("--seed 1 --candidates 1000 -n 50", exit_code=1)[1]) == 10

@@ -4,16 +4,14 @@
 import contextlib
 import itertools
 import os
-import re
 import select
 import shutil
 import signal
-import subprocess
 import termios
 import time
 from pathlib import Path
 
-SIGNALS = (signal.SIGINT, signal.SIGTERM, signal.SIGHUP)
+from runs import SIGNALS, file_names_in, is_whole_png, start
 
 
 def fill_pipe(writer):
@@ -30,12 +28,6 @@ def pause_terminal(writer):
     termios.tcflow(writer, termios.TCOOFF)
 
 
-def heed_signals():
-    """Whatever started this script may have had them ignored."""
-    for each in SIGNALS:
-        signal.signal(each, signal.SIG_DFL)
-
-
 def names():
     return set(os.listdir("paper")) if os.path.isdir("paper") else set()
 
@@ -47,30 +39,28 @@ def wait_for_standstill():
         time.sleep(0.5)
 
 
-def check(connect, hold_up, lines_first, sent, wanted=("-n", "200")):
+def check_stalled_run(connect, hold_up, lines_first, sent, wanted="-n 200"):
     reader, writer = connect()
     if lines_first == 0:
         hold_up(writer)
 
-    command = [os.environ["PROGRAM"], "--out", "paper", "--seed", "1", *wanted]
-    with subprocess.Popen(command, stdout=writer, stderr=subprocess.PIPE,
-                          preexec_fn=heed_signals) as run:
+    with start(f"--seed 1 {wanted}", stdout=writer) as process:
         printed = b""
         while printed.count(b"\n") < lines_first:
             printed += os.read(reader, 4096)
         hold_up(writer)
         wait_for_standstill()
-        run.send_signal(sent)
-        ending = (run.stderr.read(), run.wait())
-        assert ending == (b"", -sent), (hold_up.__name__, lines_first, sent, ending)
+        process.send_signal(sent)
+        ending = (process.stderr.read(), process.wait())
+        assert ending == ("", -sent), (hold_up.__name__, lines_first, sent, ending)
 
     while select.select([reader], [], [], 0)[0]:
         printed += os.read(reader, 1 << 16)
-    reported = set(re.findall(r"(wrap-\S+\.png): ", printed.decode()))
+    reported = set(file_names_in(printed.decode()))
     assert reported <= names() and len(names() - reported) <= 1, (reported, names())
     for name in names():
         assert name.startswith("wrap-1-"), name
-        assert Path("paper", name).read_bytes().endswith(b"IEND\xaeB`\x82"), name
+        assert is_whole_png(Path("paper", name)), name
 
     shutil.rmtree("paper", ignore_errors=True)
     os.close(reader)
@@ -83,8 +73,8 @@ if os.path.isdir("/proc/self/fd"):
 
 # It's held up before anything is printed, around the search's line, and among the sheets.
 for (connect, hold_up), lines_first, sent in itertools.product(outputs, [0, 1, 2, 4], SIGNALS):
-    check(connect, hold_up, lines_first, sent)
+    check_stalled_run(connect, hold_up, lines_first, sent)
 
 # The same goes for a present's pages.
 for (connect, hold_up), lines_first in itertools.product(outputs, [2, 4]):
-    check(connect, hold_up, lines_first, signal.SIGINT, ["--box", "2000x500x230"] * 3)
+    check_stalled_run(connect, hold_up, lines_first, signal.SIGINT, "--box 2000x500x230 " * 3)
