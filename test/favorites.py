@@ -18,6 +18,12 @@ check_report("--seed 1", "--map PGTKKKYKCBPK", [
     "wrap-1-place5-BOTOTOBRPUPS-a4.png: map BOTOTOBRPUPS, exponent 0.045, porcelain",
     "wrap-1-place6-RLQPVEWIYKBP-a4.png: map RLQPVEWIYKBP, exponent 0.107, lagoon",
 ])
+check_report("--seed 1", "--sheets 4 --map PEJNXDKDMTWD", [
+    "wrap-1-place1-PEJNXDKDMTWD-a4.png: map PEJNXDKDMTWD, exponent 0.140, sherbet",
+    "wrap-1-place2-TWHMLFEVQYCM-a4.png: map TWHMLFEVQYCM, exponent 0.063, peony",
+    "wrap-1-place3-INSLBPKXPQTN-a4.png: map INSLBPKXPQTN, exponent 0.102, aurora",
+    "wrap-1-place4-BOTOTOBRPUPS-a4.png: map BOTOTOBRPUPS, exponent 0.045, holly",
+])
 check_report("--seed 7", "--paper a3 --sheets 3 --map INSLBPKXPQTN --map TWHMLFEVQYCM", [
     "wrap-7-place1-INSLBPKXPQTN-a3.png: map INSLBPKXPQTN, exponent 0.102, porcelain",
     "wrap-7-place2-TWHMLFEVQYCM-a3.png: map TWHMLFEVQYCM, exponent 0.063, midnight",
@@ -88,12 +94,17 @@ for arguments in [
     "--map PGTKKKYKCBPZ",
     "--map PGTKKKYKCBP",
     "--box 50x50x50 --map PGTKKKYKCBPK --map BMLRKUCQFQJX",
-    "--map PGTKKKYKCBPK --map BMLRKUCQFQJX --map PGTKKKYKCBPK",
-    "--map YYYYYYYYYYYY",                     # It flies apart in its trial.
-    "--map MMMMMMMMMMMM",                     # It collapses to a point.
-    "--map PGTKKKYKCBPK --map BNSBFYTQHLBV",  # The second flies apart after its trial.
-    "--box 50x50x50 --map KUQWUVGXBIYR",      # It falls into a loop after its trial.
-    "--map RREIUNNIYPOF",                     # It draws a mere wire.
+    "--map YYYYYYYYYYYY",                 # It flies apart in its trial.
+    "--box 50x50x50 --map KUQWUVGXBIYR",  # It falls into a loop after its trial.
+    "--map RREIUNNIYPOF",                 # It draws a mere wire.
     "--sheets 1 --map RREIUNNIYPOF",
 ]:
     check_refused(arguments, "--map")
+
+# A refusal says which name is at fault, and why.
+for arguments, message in [
+    ("--map PGTKKKYKCBPK --map BMLRKUCQFQJX --map PGTKKKYKCBPK", "PGTKKKYKCBPK is given twice"),
+    ("--map MMMMMMMMMMMM", "MMMMMMMMMMMM isn't chaotic"),
+    ("--map PGTKKKYKCBPK --map BNSBFYTQHLBV", "BNSBFYTQHLBV isn't fit to print"),
+]:
+    check_refused(arguments, f"--map {message}")

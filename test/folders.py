@@ -4,8 +4,9 @@
 import itertools
 import os
 import tempfile
+from pathlib import Path
 
-from runs import finish, start
+from runs import SEARCHES, file_names_in, finish, is_whole_png, start
 
 SHEET = "wrap-1-place1-TUFXIHACDNMM-a4.png"
 FOLDERS = ["home/plain", "disk/paper", "elsewhere"]
@@ -36,3 +37,28 @@ for cwd, path, ending in itertools.product(
 # With no --out, it's the working folder, however that was reached.
 for cwd in ["home", *LINKS]:
     check_saved_in(cwd, "")
+
+# A folder is made along with any that are missing above it.
+report = finish(start("-s 1 -n 2 -p a2 -o paper/large --check", out=""))
+assert report.splitlines() == SEARCHES["--seed 1"].splitlines() + [
+    "wrap-1-place1-TWHMLFEVQYCM-a2.png: map TWHMLFEVQYCM, exponent 0.063, sherbet",
+    "wrap-1-place2-INSLBPKXPQTN-a2.png: map INSLBPKXPQTN, exponent 0.102, peony",
+], report
+assert sorted(os.listdir("paper/large")) == file_names_in(report)
+
+# A file in the folder's way is left alone, and nothing is reported.
+Path("list.txt").write_text("socks\n")
+assert finish(start("--seed 1", "list.txt"), 3, "list.txt") == ""
+assert Path("list.txt").read_text() == "socks\n"
+
+# So is a folder in a page's way. Only the page before it is saved and reported.
+saved, blocked = (f"wrap-1-place1-TWHMLFEVQYCM-a4-198x129x20-r1c{column}.png" for column in (1, 2))
+os.makedirs(f"blocked/{blocked}")
+Path("blocked", blocked, "list.txt").write_text("socks\n")
+report = finish(start("--seed 1 --box 198x129x20 --box 50x50x50", "", cwd="blocked"), 3, blocked)
+assert report.splitlines() == SEARCHES["--seed 1"].splitlines() + [
+    "box 198x129x20: cut 328 x 248 mm, pages 2 across by 1 down, repeat 4 in",
+    f"{saved}: map TWHMLFEVQYCM, exponent 0.063, sherbet",
+], report
+assert sorted(os.listdir("blocked")) == [saved, blocked] and is_whole_png(Path("blocked", saved))
+assert Path("blocked", blocked, "list.txt").read_text() == "socks\n"

@@ -78,6 +78,12 @@ check_presents("--seed 1 --candidates 400", "a4", "198x129x20 50x50x50", [
     ("198x129x20", "328 x 248", 2, 1, 4, "EEPHMOTLCTEE", "0.416, sherbet"),
 ], exit_code=1)
 
+# Leading zeros are left out of the report and the file names.
+check_presents("--seed 1", "tabloid", "120x0330x200 001x1x1", [
+    ("330x200x120", "670 x 480", 2, 2, 4, "TWHMLFEVQYCM", "0.063, sherbet"),
+    ("1x1x1", "34 x 32", 1, 1, 1, "INSLBPKXPQTN", "0.102, peony"),
+])
+
 # Pages join at the smaller repeats too, in both directions.
 check_presents("--seed 1", "letter", "300x49x49 400x99x99", [
     ("300x49x49", "226 x 379", 2, 1, 1, "TWHMLFEVQYCM", "0.063, sherbet"),

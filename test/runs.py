@@ -68,10 +68,10 @@ def maps_in(report):
     return re.findall(r"map (\w{12}),", report)
 
 
-def check_refused(arguments, option):
-    """A refusal names its option, and comes before any report, file or folder."""
+def check_refused(arguments, error_has):
+    """A refusal comes before any report, file or folder."""
     before = os.listdir()
-    report = finish(start(f"--seed 1 {arguments}"), 2, option)
+    report = finish(start(f"--seed 1 {arguments}"), 2, error_has)
     assert (report, os.listdir()) == ("", before), (arguments, report)
 
 
