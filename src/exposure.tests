@@ -1,7 +1,6 @@
 import ./plain_pattern
 import ./samples
 import ./trial
-import ./winners
 
 // The plain version follows the orbit from its start, and adds one point at a time.
 fn plain_cells(route: Route, frame: Frame, side: Side) -> List<Hits> {
@@ -33,9 +32,9 @@ fn Hits.add(edit self, share: F64, travel: F64) {
 }
 
 fn expect_plain_sums(points: Size, side: Side, angle: F64, zoom: F64) {
-  name = samples.name(samples.lace)
-  frame = winners.choose([name], 1, 9000)[0].frame.turned(angle, scale: zoom * F64(side) / 2.0)
-  route = routes.follow([name.map()], points)[0] else panic("lace stays bounded")
+  winner = samples.winner()
+  frame = winner.frame.turned(angle, scale: zoom * F64(side) / 2.0)
+  route = routes.follow([winner.name.map()], points)[0] else panic("lace stays bounded")
 
   var film = Film.new(side)
   film.sums.fill(7.0)  // The last sheet's sums mustn't show through.

@@ -33,7 +33,7 @@ test "a bad option is refused before any work" with scenarios {
 }
 
 // Returns the message, which has to name `option`.
-fn refusal_of(arguments: Str, option: Str = "--box") -> Text {
+fn refusal_of(arguments: Str, option: Str) -> Text {
   refusal = run_command("--seed 1 --out paper {arguments}")
   expect (refusal.exit_code, refusal.stdout) == (2, "")
   expect refusal.stderr.contains(option)
@@ -51,15 +51,15 @@ test "a badly written --box is refused, and so is one beside --sheets" with scen
     "--sheets 6 --box 100x100x100",
     "--box 100x100x100 -n 1",
   )
-  with_tool(() => { _ = refusal_of(arguments) })
+  with_tool(() => { _ = refusal_of(arguments, "--box") })
 }
 
 test "a present of more than 64 pages is refused, with advice on paper" with scenarios {
   with_tool(() => {
-    expect refusal_of("--box 50x50x50 --box 2000x500x240").contains(
+    expect refusal_of("--box 50x50x50 --box 2000x500x240", "--box").contains(
       "--box 2000x500x240 needs 72 pages, and the most is 64; try larger paper, such as --paper a3"
     )
-    expect refusal_of("--paper a2 --box 2000x2000x2000").contains(
+    expect refusal_of("--paper a2 --box 2000x2000x2000", "--box").contains(
       "needs 140 pages, and the most is 64; it would take larger paper than --paper offers"
     )
   })

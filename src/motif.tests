@@ -3,7 +3,7 @@ import ./samples
 
 fn lace(angle: F64) -> Film {
   var film = Film.new(100)
-  plot(winners.choose([samples.name(samples.lace)], 1, 50_000)[0], angle, edit film)
+  plot(samples.winner(points: 50_000), angle, edit film)
   film
 }
 

@@ -5,8 +5,7 @@ import ./samples
 import ./winners { Winner }
 
 fn sheet_for(sides: Str, paper: Paper) -> Sheet {
-  chosen = winners.choose([samples.name(samples.lace)], 1, 9000)
-  sheets.design(1, chosen, paper, [Present.read(sides) else panic("it's well written")])[0]
+  sheets.design(1, [samples.winner()], paper, [samples.present(sides)])[0]
 }
 
 test "each present has a line before its first page's, and its pages go row by row" {
@@ -29,12 +28,12 @@ test "a plain sheet is one page, with no present in its name or its report" {
 }
 
 test "places count from 1 with no leading zeros, and a present's pages share one" {
-  chosen = List.filled(11, sheet_for("1x1x1", :a4).winner)
+  chosen = List.filled(11, samples.winner())
   names = of(sheets.design(7, chosen, :letter)).map(page => page.file_name())
   expect names[0] == "wrap-7-place1-TWHMLFEVQYCM-letter.png"
   expect names[10] == "wrap-7-place11-TWHMLFEVQYCM-letter.png"
 
-  presents = ["198x129x20", "9x9x9"].filter_map(text => Present.read(text))
+  presents = ["198x129x20", "9x9x9"].map(samples.present)
   expect of(sheets.design(1, chosen[..2], :a4, presents)).map(page => page.file_name()) == [
     "wrap-1-place1-TWHMLFEVQYCM-a4-198x129x20-r1c1.png",
     "wrap-1-place1-TWHMLFEVQYCM-a4-198x129x20-r1c2.png",
@@ -63,7 +62,7 @@ test "each page begins 180 dots before its neighbor ends, on one repeating patte
 // There are few of each choice, so that runs often have some in common. The first two presents
 // would be confused if their sides ran together in a name.
 fn draw_run(pool: [Winner], edit rng: random.Rng) -> List<Page> {
-  choices = ["330x111x1", "330x11x11", "330x200x120"].filter_map(text => Present.read(text))
+  choices = ["330x111x1", "330x11x11", "330x200x120"].map(samples.present)
   chosen = rng.sample(pool, 1 + rng.below(pool.size))
   presents: List<Present> = if rng.chance(0.5) { rng.sample(choices, chosen.size) } else { [] }
   (seed, paper) = ([u64(1), 11][rng.below(2)], [Paper.a4, :a3][rng.below(2)])

@@ -1,7 +1,8 @@
-import ./presents { Present, Side }
+import ./presents { Side }
+import ./samples
 
 fn grid_of(sides: Str, paper: Paper) -> (Int, Int) {
-  grid = paper.grid((Present.read(sides) else panic("it's well written")).cut())
+  grid = paper.grid(samples.present(sides).cut())
   (grid.across, grid.down)
 }
 

@@ -1,9 +1,8 @@
 import random
-import ./exposure { Film, Hits }
+import ./exposure { Film }
 import ./motif { Ink }
 import ./plain_pattern
 import ./samples
-import ./winners
 
 fn expect_plain_tile(film: Film, palette: Palette, side: png.Side) {
   made = tile(Motif.of(film), palette, side)
@@ -20,22 +19,22 @@ fn expect_plain_tile(film: Film, palette: Palette, side: png.Side) {
 
 test "a real plot makes the plain tile, in every palette" {
   var film = Film.new(motif_side(150))
-  motif.plot(winners.choose([samples.name(samples.lace)], 1, 30_000)[0], 1.0, edit film)
+  motif.plot(samples.winner(points: 30_000), 1.0, edit film)
   for palette in Palette.all { expect_plain_tile(film, palette, 150) }
 }
 
 // Ink in the corners makes the copies overlap. Counts run from specks to blots, and the steps from
 // all alike, or nearly so, to widely spread.
 test "any hits make the plain tile" (seed: u64, side: u8, gap: u8, inked: u8, palette: Palette) {
-  var rng = random.new(seed), film = Film.new(3 + side % 48)
-  (count_range, step_range) = (40.0 * rng.float().powi(3), [0.0, 1e-6, 1e-3, 1.0][rng.below(4)])
-  for cell in 0..film.side * film.side {
-    if rng.below(255) >= inked { continue }
-    count = (count_range * (rng.float() - 0.7)).exp2()
-    travel = count * 256.0 * (1.0 + step_range * rng.float())
-    film.set_hits(cell, Hits { count: F32(count), travel: F32(travel) })
+  var rng = random.new(seed)
+  scatter = samples.Scatter {
+    density: F64(inked) / 255.0,
+    count_range: 40.0 * rng.float().powi(3),
+    step: 256.0,
+    step_range: [0.0, 1e-6, 1e-3, 1.0][rng.below(4)],
   }
 
+  film = samples.random_film(edit rng, 3 + side % 48, scatter)
   expect_plain_tile(film, palette, film.side + gap % 32)
 }
 

@@ -1,4 +1,4 @@
-fn present(text: Str) -> Present { Present.read(text) else panic("it's well written") }
+import ./samples { present }
 
 test "the sides may come in any order, and are shown longest first" (a: Side, b: Side, c: Side) {
   (long, short) = (max(a, max(b, c)), min(a, min(b, c)))

@@ -1,12 +1,10 @@
 // These tests run the threads on a simulated machine, with small tiles of several sizes.
 import server/scenarios { run_command }
-import ./presents { Present }
 import ./samples
-import ./winners
 
 // Each letter of `kinds` is a plain sheet (s), or a present of two pages (p) or of eight (P).
 fn small_sheets(kinds: Str) -> List<Sheet> {
-  winner = winners.choose([samples.name(samples.lace)], 1, 9000)[0]
+  winner = samples.winner()
   List.filled_by(kinds.size, i => Sheet {
     seed: u64(i),
     place: i + 1,
@@ -16,8 +14,8 @@ fn small_sheets(kinds: Str) -> List<Sheet> {
     paper: :letter,
     tile_side: [20, 13, 22][i % 3],
     present: match kinds[i] {
-      'p' => Present { long: 198, middle: 129, short: 20 }
-      'P' => Present { long: 340, middle: 220, short: 120 }
+      'p' => samples.present("198x129x20")
+      'P' => samples.present("340x220x120")
       else => none
     },
   })

@@ -1,6 +1,10 @@
-// Maps whose behavior is known from the literature, or can be worked out by hand.
+// Samples that the tests share. The maps' behavior is known from the literature, or can be worked
+// out by hand.
 import random
+import ./exposure { Film, Hits }
+import ./presents { Present }
 import ./quadratic { MapName, Digit, Quadratic }
+import ./winners { Winner }
 
 pub fn name(letters: Str) -> MapName {
   var digits: [Digit; 12] = [0; 12]
@@ -38,3 +42,26 @@ pub const lace = "TWHMLFEVQYCM"
 pub const solid = "LWBMCNMVADNQ"
 pub const late_runaway = "BNSBFYTQHLBV"  // It flies apart at step 14,735.
 pub const late_loop = "KUQWUVGXBIYR"     // It falls into a loop soon after its sketch.
+
+// A winner whose plot is short enough for a test.
+pub fn winner(letters: Str = lace, points: Size = 9000) -> Winner {
+  winners.choose([name(letters)], 1, points, favorites: [])[0]
+}
+
+pub fn present(sides: Str) -> Present { Present.read(sides) else panic("it's well written") }
+
+// `density` is the share of cells that are hit. Their counts span `count_range` powers of two, and
+// their steps are longer than `step` by up to `step_range` times its length.
+pub data Scatter { density: F64, count_range: F64, step: F64, step_range: F64 }
+
+pub fn random_film(edit rng: random.Rng, side: exposure.Side, scatter: Scatter) -> Film {
+  var film = Film.new(side)
+  for cell in 0..side * side {
+    if rng.float() >= scatter.density { continue }
+    count = (scatter.count_range * (rng.float() - 0.7)).exp2()
+    travel = count * scatter.step * (1.0 + scatter.step_range * rng.float())
+    film.set_hits(cell, Hits { count: F32(count), travel: F32(travel) })
+  }
+
+  film
+}

@@ -1,8 +1,6 @@
 import ./samples
 
-fn lace_winners(count: Size) -> List<Winner> {
-  List.filled(count, winners.choose([samples.name(samples.lace)], 1, 9000)[0])
-}
+fn lace_winners(count: Size) -> List<Winner> { List.filled(count, samples.winner()) }
 
 test "every palette is used before any is used again" (seed: u64) {
   used = design(seed, lace_winners(Palette.all.size), :a4).map(sheet => sheet.palette.name)
@@ -30,7 +28,7 @@ test "a tile doesn't depend on what its film was used for before" {
 }
 
 test "a present takes its sheet's place, and only changes the repeat" (seed: u64, paper: Paper) {
-  presents = ["49x49x35", "330x200x120", "50x50x50", "1x1x1"].filter_map(text => Present.read(text))
+  presents = ["49x49x35", "330x200x120", "50x50x50", "1x1x1"].map(samples.present)
   (plain, sides) = (design(seed, lace_winners(3), paper), [300, 1200, 600])
   expect design(seed, lace_winners(3), paper, presents)
     == List.filled_by(3, i => Sheet { ..plain[i], present: presents[i], tile_side: sides[i] })

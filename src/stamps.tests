@@ -1,8 +1,7 @@
 // Measures the estimates' real errors, and compares them with their margins.
 import random
-import ./exposure { Film, Hits }
+import ./exposure { Film }
 import ./samples
-import ./winners
 
 // Each cell's estimate beside its exact ink.
 fn large_inks(motif: Motif, brush: Brush) -> List<(Estimate, Ink)> {
@@ -62,32 +61,21 @@ fn expect_safe_margins(film: Film, palette: Palette) {
 
 test "a real plot's errors are within their slacks and half of their margins, in every palette" {
   var film = Film.new(90)
-  name = samples.name(each(samples.lace, samples.solid))
-  motif.plot(winners.choose([name], 1, 30_000)[0], 1.0, edit film)
+  motif.plot(samples.winner(each(samples.lace, samples.solid), 30_000), 1.0, edit film)
   for palette in Palette.all { expect_safe_margins(film, palette) }
 }
 
 // Counts run from specks to blots, and the steps from all alike, or nearly so, to widely spread.
-fn random_film(seed: u64, count_range: F64, step_range: F64) -> Film {
-  var rng = random.new(seed), film = Film.new(48)
-  (density, step) = (0.1 + 0.9 * rng.float(), (10.0 * rng.float()).exp2())
-  for cell in 0..film.side * film.side {
-    if rng.float() > density { continue }
-    count = (count_range * (rng.float() - 0.7)).exp2()
-    travel = count * step * (1.0 + step_range * rng.float())
-    film.set_hits(cell, Hits { count: F32(count), travel: F32(travel) })
-  }
-
-  film
-}
-
 test "any hits' errors are within their slacks and half of their margins" (
   seed: u64,
   palette: Palette,
 ) {
+  var rng = random.new(seed)
+  (density, step) = (0.1 + 0.9 * rng.float(), (10.0 * rng.float()).exp2())
   for count_range in [0.0, 6.0, 40.0] {
     for step_range in [0.0, 1e-6, 1e-3, 1.0, 1000.0] {
-      expect_safe_margins(random_film(seed, count_range, step_range), palette)
+      scatter = samples.Scatter { density, count_range, step, step_range }
+      expect_safe_margins(samples.random_film(edit rng, 48, scatter), palette)
     }
   }
 }
