@@ -141,7 +141,7 @@ fn run(options: Options) {
   film_count = min(min(options.sheet_count(), favorites.size + ranked.size), core_count)
   (chosen, films) = parallel.both_complete(
     () => winners.choose(ranked, options.sheet_count(), points_per_sheet, favorites),
-    () => parallel.filled_by(film_count, _ => sheets.blank_film()),
+    () => parallel.filled_by(film_count, _ => sheets.blank_film(sheets.plain_repeat)),
   )
 
   press.print(

@@ -62,7 +62,7 @@ pub fn Page.report(self) -> Text {
 
   (cut, grid) = (present.cut(), @sheet.grid())
   "box {present}: cut {cut.around} x {cut.along} mm, "
-    + "pages {grid.across} across by {grid.down} down, repeat {present.repeat_inches()} in\n{line}"
+    + "pages {grid.across} across by {grid.down} down, repeat {@sheet.repeat_inches()} in\n{line}"
 }
 
 // How many dots the page's edges are from the first page's.

@@ -23,13 +23,13 @@ test "each present has a line before its first page's, and its pages go row by r
 }
 
 test "a plain sheet is one page, with no present in its name or its report" {
-  expect of([Sheet { ..sheet_for("330x200x120", :a4), present: none }]).map(page => page.report())
+  expect of(sheets.design(1, [samples.winner()], :a4, [])).map(page => page.report())
     == ["wrap-1-place1-TWHMLFEVQYCM-a4.png: map TWHMLFEVQYCM, exponent 0.063, sherbet"]
 }
 
 test "places count from 1 with no leading zeros, and a present's pages share one" {
   chosen = List.filled(11, samples.winner())
-  names = of(sheets.design(7, chosen, :letter)).map(page => page.file_name())
+  names = of(sheets.design(7, chosen, :letter, [])).map(page => page.file_name())
   expect names[0] == "wrap-7-place1-TWHMLFEVQYCM-letter.png"
   expect names[10] == "wrap-7-place11-TWHMLFEVQYCM-letter.png"
 
@@ -43,7 +43,7 @@ test "places count from 1 with no leading zeros, and a present's pages share one
 
 test "each page begins 180 dots before its neighbor ends, on one repeating pattern" {
   (paper, side) = (each(Paper.all), 37)
-  sheet = Sheet { ..sheet_for("600x400x200", paper), tile_side: side }
+  sheet = Sheet { ..sheet_for("600x400x200", paper), repeat: side }
   var film = sheets.blank_film(side), whole = List.filled(3 * side * side, u8(0))
   tile = sheet.tile(edit film)
   for y in 0..side { tile.draw(y, edit whole.chunk(y, 3 * side)) }

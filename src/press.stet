@@ -78,7 +78,7 @@ fn render(all_pages: [Page]) {
     match take job {
       :plot(first, end) => {
         sheet = all_pages[first].sheet
-        var used = film.take() else Jobs.take_film() else sheets.blank_film(sheet.tile_side)
+        var used = film.take() else Jobs.take_film() else sheets.blank_film(sheet.repeat)
         (tile, piece_count) = (Frozen.of(sheet.tile(edit used)), sheet.plan().piece_count())
         for number in first..end { Jobs.add_tile(number, tile, piece_count) }
         job_ready.wake_all()

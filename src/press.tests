@@ -12,7 +12,7 @@ fn small_sheets(kinds: Str) -> List<Sheet> {
     palette: :holly,
     angle: F64(i),
     paper: :letter,
-    tile_side: [20, 13, 22][i % 3],
+    repeat: [20, 13, 22][i % 3],
     present: match kinds[i] {
       'p' => samples.present("198x129x20")
       'P' => samples.present("340x220x120")
@@ -27,7 +27,7 @@ expect ["s", "p", "P"].map(kinds => small_pages(kinds).size) == [1, 2, 8]
 
 // Does one job after another.
 fn file_of(page: Page) -> List<u8> {
-  var film = sheets.blank_film(page.sheet.tile_side), file = List<u8>()
+  var film = sheets.blank_film(page.sheet.repeat), file = List<u8>()
   tile = page.sheet.tile(edit film)
   pieces = List.filled_by(page.sheet.plan().piece_count(), number => page.piece(tile, number))
   page.image(tile, pieces).write(bytes => file.extend(bytes))

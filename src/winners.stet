@@ -14,7 +14,8 @@ pub type Winner {
   pub readonly frame: Frame,
 }
   claim trial.judge(@name.map()) is :chaotic(exponent) and identical(exponent, @exponent)
-  claim trial.stays_bounded(@name.map(), 4096) and @exponent > 0.0
+  // This follows from that verdict, and is what the verdict has to mean to a user.
+  claim trial.stays_bounded(@name.map(), 4096) and @exponent > 0.01
   // What gets plotted is this map's own orbit, which stays bounded up to its last point.
   claim identical(@route.map, @name.map()) and trial.stays_bounded(@route.map, 4096 + @route.points)
   // It hasn't settled down by then, since its closing points still fill the frame.
@@ -72,12 +73,7 @@ pub fn named(names: [MapName], points: Size) -> List<Winner> {
 
 // Fills `count` places with the favorites, and then with the first other maps that last for
 // `points` points, as far as those go. Every map in `ranked` has to have passed its trial.
-pub fn choose(
-  ranked: [MapName],
-  count: Int,
-  points: Size,
-  favorites: [Winner] = [],
-) -> List<Winner> {
+pub fn choose(ranked: [MapName], count: Int, points: Size, favorites: [Winner]) -> List<Winner> {
   proved require favorites.size <= count and are_different(favorites)
   proved require every favorite in favorites { favorite.route.points == points }
   claim favorites.size <= result.size <= count and are_different(result)

@@ -20,7 +20,7 @@ test "a map that flies apart or loops after its trial gives way to the next" {
 
 test "each winner has its own map's route, even after a whole round of maps has failed" {
   ranked = List.filled(2 * routes.width + 1, late_runaway) + [lace, late_runaway, solid]
-  won = choose(ranked.map(samples.name), 2, 20_000)
+  won = choose(ranked.map(samples.name), 2, 20_000, [])
   expect won.map(winner => winner.name.letters()) == [lace, solid]
   expect won.all(winner => winner.route.map == winner.name.map() and winner.route.points == 20_000)
 }
@@ -35,7 +35,7 @@ test "favorites come first in their own order, and don't win again" {
 
 test "favorites are the very winners that a search makes of them" (seed: u64) {
   ranked = looks.rank(search.run(seed, 3000, check: false).chaotic)
-  won = choose(ranked, 20, 9000)
+  won = choose(ranked, 20, 9000, [])
 
   // So many favorites take up whole rounds of the search's rehearsals.
   names = won.first_items(18).map(winner => winner.name)
