@@ -9,6 +9,7 @@ import tasks
 import unix
 import ./exposure { Film }
 import ./pages { Page }
+import ./pattern { Tile }
 import ./png { Image }
 import ./rota { Rota }
 import ./sheets { Sheet }
@@ -16,8 +17,8 @@ import ./sheets { Sheet }
 // allow(slow-guard): `add_tile` looks through the drafts, of which there are a few dozen or so.
 locked port Jobs = Rota {
   next_job,
-  has_begun_every_plot,
-  take_film,
+  needs_film,
+  add_film,
   add_tile,
   add_piece,
   add_image,
@@ -64,7 +65,7 @@ fn run_threads(sheets: [Sheet], folder: Path, core_count: Size, take films: List
   with Jobs = Rota.new(sheets.map(sheet => sheet.grid().pages()), renderers, films) {
     cores.each(renderers + savers, thread => {
       if thread < renderers {
-        render(all_pages)
+        render(sheets, all_pages)
       } else {
         save_some(all_pages, thread - renderers, folder)
       }
@@ -72,28 +73,29 @@ fn run_threads(sheets: [Sheet], folder: Path, core_count: Size, take films: List
   }
 }
 
-fn render(all_pages: [Page]) {
-  var film: Film? = none
+fn render(sheets: [Sheet], all_pages: [Page]) {
   while take job_ready.wait_for_item(() => Jobs.next_job()) is :ok(job) {
     match take job {
-      :plot(first, end) => {
-        sheet = all_pages[first].sheet
-        var used = film.take() else Jobs.take_film() else sheets.blank_film(sheet.repeat)
-        (tile, piece_count) = (Frozen.of(sheet.tile(edit used)), sheet.plan().piece_count())
-        for number in first..end { Jobs.add_tile(number, tile, piece_count) }
-        job_ready.wake_all()
-        film = used
-      }
-      :encode(number, tile, piece) => {
-        if Jobs.has_begun_every_plot() { film = none }
-        page = all_pages[number]
-        pieces = Jobs.add_piece(number, piece, page.piece(tile, piece)) else continue
-        Jobs.add_image(number, page.image(tile, pieces))
-        image_added.derive(number).wake_all()
-      }
+      :plot(number, film) => plot(sheets[number], number, film)
+      :encode(number, tile, piece) => encode(all_pages[number], number, tile, piece)
       :leave => return
     }
   }
+}
+
+fn plot(sheet: Sheet, number: Size, take film: Film) {
+  Jobs.add_tile(number, Frozen.of(sheet.tile(edit film)), sheet.plan().piece_count())
+  job_ready.wake_all()
+
+  // A film takes megabytes and is slow to make. So it's passed on if it's needed, or else freed.
+  if Jobs.needs_film() { Jobs.add_film(film) }
+}
+
+// Whoever finishes a page's last piece also puts its image together.
+fn encode(page: Page, number: Size, tile: Tile, piece: Size) {
+  pieces = Jobs.add_piece(number, piece, page.piece(tile, piece)) else return
+  Jobs.add_image(number, page.image(tile, pieces))
+  image_added.derive(number).wake_all()
 }
 
 // The savers take the pages in rotation.
