@@ -220,15 +220,11 @@ inline fn Batch.share(self, group: Int, side: Side, edit shares: Shares) {
     (parts[6][k], parts[7][k]) = (F32(right * down), F32(right * down * travel))
   }
 
-  var upper = [[F32(0); group_size]; 4], lower = [[F32(0); group_size]; 4]
+  // Each point's parts go to its `offset_of`, a whole vector at a time.
   for row in 0..4 {
-    for k in 0..group_size { upper[row][k] = parts[k % 4][k / 4 * 4 + row] }
-    for k in 0..group_size { lower[row][k] = parts[4 + k % 4][k / 4 * 4 + row] }
-  }
-
-  for row in 0..4 {
-    for k in 0..group_size { shares.upper[row * group_size + k] = upper[row][k] }
-    for k in 0..group_size { shares.lower[row * group_size + k] = lower[row][k] }
+    first = row * group_size
+    for k in 0..group_size { shares.upper[first + k] = parts[k % 4][k / 4 * 4 + row] }
+    for k in 0..group_size { shares.lower[first + k] = parts[4 + k % 4][k / 4 * 4 + row] }
   }
 
   for k in 0..group_size { shares.corner[k] = corner[k] }

@@ -102,9 +102,8 @@ pub inline fn around_each<n>(clouds: [Points<n>], totals: Points<n>) -> Frames<n
   }
 
   var frames = Frames<n>.blank()
-  sums = [xx, xy, yy]
   for lane in 0..n {
-    frame = evening(sums[0][lane], sums[1][lane], sums[2][lane], count) else continue
+    frame = evening(xx[lane], xy[lane], yy[lane], count) else continue
     if frame.xx > 0.0 and frame.yy > 0.0 {
       (frames.xx[lane], frames.yx[lane], frames.yy[lane]) = (frame.xx, frame.yx, frame.yy)
     }

@@ -69,13 +69,12 @@ pub simd fn follow(maps: [Quadratic], points: Size) -> List<Route?> {
     }
   }
 
-  stayed = copy inside
   var routes = List<Route?>()
   for lane, map in maps {
     invariant routes.size == lane and every i in 0..lane { is_outcome(routes[i], maps[i], points) }
 
     routes.push(
-      if stayed[lane] != 0 { Route { map, points, waypoints: trails[lane] } } else { none }
+      if inside[lane] != 0 { Route { map, points, waypoints: trails[lane] } } else { none }
     )
   }
 

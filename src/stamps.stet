@@ -256,10 +256,11 @@ simd fn Brush.estimate_small(self, strengths: [F32], shades: [F32], edit pixels:
 
 // Adds up the columns of each small cell from x on.
 inline fn squares(columns: [F32], x: Size) -> Row {
-  three = columns[x * shrinkage..(x + width) * shrinkage]
+  covered = columns[x * shrinkage..(x + width) * shrinkage]
   var totals = [F32(0); width]
   for k in 0..width {
-    totals[k] = three[3 * k] + three[3 * k + 1] + three[3 * k + 2]
+    totals[k] = covered[k * shrinkage]
+    for i in 1..shrinkage { totals[k] += covered[k * shrinkage + i] }
   }
 
   totals
