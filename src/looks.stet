@@ -20,6 +20,9 @@ const width = 8
 
 // Returns the finds that are fit to print, best first. Ties stay in their order.
 pub fn rank(finds: [Find]) -> List<MapName> {
+  // A job has to set up its sketches, and ends with a pass that only marks them, so large ones
+  // waste less. But the cores need several to share: about eight, or more after a long search. A
+  // multiple of `width` leaves no lane idle. The size only affects the speed.
   job_size = (finds.size / 8).clamp(1, 512).round_up(width)
   jobs = parallel.filled_by(finds.size.ceil_div(job_size), job => {
     details(finds.chunk_up_to(job, job_size))

@@ -32,6 +32,9 @@ const image_added = tasks.Notify.new()
 const turn_ended = tasks.Notify.new()
 
 const most_savers = 3
+
+// `cores.each` can't start more. On a machine with this many cores, some renderers have to make
+// way for the savers.
 const most_threads = 256
 
 // How long the savers get to remove their unfinished files after a signal.

@@ -9,7 +9,10 @@ import ./trial { Verdict }
 // Each batch draws from its own stream, so the cores can't affect what's drawn. Changing this size
 // would change every seed's sheets.
 const batch_size = 2048
-const parts = 64
+
+// The cores share the batches in at most this many parts, and each part costs a join. An ordinary
+// run's 49 batches get one each. Parts are joined in order, so this only affects the speed.
+const most_parts = 64
 
 // `end` is where the orbit was when its trial ended.
 pub data Find { name: MapName, exponent: F64, end: Point }
@@ -30,7 +33,7 @@ pub data Disagreement { name: MapName }
 pub fn run(seed: u64, candidates: Int, check: Bool) -> Findings {
   parallel.fold(
     candidates.ceil_div(batch_size),
-    parts,
+    most_parts,
     Findings {},
     (edit findings, batch) => {
       var rng = random.stream(seed, batch)

@@ -32,7 +32,8 @@ const color_bits: u32 = 0xff_ffff
 const inked: u32 = 1 << 24
 const doubtful: u32 = 1 << 25
 
-// How many small rows are made in one job, along with their large ones.
+// How many small rows are made in one job, along with their large ones. The three repeats have 69,
+// 138 and 276 small rows, which this splits into 3, 6 and 12 equal jobs. It only affects the speed.
 const swath_rows = 23
 
 data Swath { large: List<Span> = [], small: List<u32> = [] }
